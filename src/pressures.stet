@@ -1,0 +1,137 @@
+// Assigns a plant's pressures, or finds the chain of demands that no pressures can meet.
+part pressure_spec
+
+import ./plant { Flow, Link, Plant, Rules, Space, max_pascals, outside }
+import ./solver { Gap }
+
+// Each link demands a drop in each direction, and each space has a lowest and a highest pressure.
+pub type Demand = drop(link: Size, flow: Flow) | at_least(space: Size) | at_most(space: Size)
+
+// The rule that sets the least drop across a link.
+pub type Reason = keep_dirt_out | hold_powder_in | set_by_hand | still_opens
+
+// A conflict is a loop, in which each demand's low side is the next one's high side.
+pub type Outcome = assigned(List<Int>) | conflict(List<Demand>)
+
+// Returns the least that the pressure has to drop in this direction, and the rule that asks for it.
+// If no rule sends air this way, it's negative: the most that the pressure may rise.
+pub fn least_drop(site: Plant, link: Link, flow: Flow) -> (Int, Reason) {
+  (from, to) = ends(link, flow)
+  source = site.spaces[from]
+  target = site.spaces[to]
+  rules = site.rules
+  var drop = -Int(rules.max_across(link.opening)), reason = Reason.still_opens
+
+  is_excused = source.is_dusty and rules.dusty_may_draw_dirt
+  if source.grade.cleanliness > target.grade.cleanliness and not is_excused {
+    (drop, reason) = (rules.grade_drop, :keep_dirt_out)
+  }
+
+  if target.is_dusty and rules.dust_drop >= drop {
+    (drop, reason) = (rules.dust_drop, :hold_powder_in)
+  }
+
+  if link.flow == flow and rules.set_flow_drop > drop {
+    (drop, reason) = (rules.set_flow_drop, :set_by_hand)
+  }
+
+  (drop, reason)
+}
+
+fn ends(link: Link, flow: Flow) -> (Size, Size) {
+  match flow {
+    :forward => (link.first, link.second)
+    :backward => (link.second, link.first)
+  }
+}
+
+pub fn gap_of(site: Plant, demand: Demand) -> Gap {
+  match demand {
+    :drop(at, flow) => {
+      (high, low) = ends(site.links[at], flow)
+      Gap { high, low, size: least_drop(site, site.links[at], flow).0 }
+    }
+    :at_least(space) => {
+      lowest: Int = site.spaces[space].fixed else site.rules.lowest
+      Gap { high: space, low: outside, size: lowest }
+    }
+    :at_most(space) => {
+      highest: Int = site.spaces[space].fixed else site.rules.highest
+      Gap { high: outside, low: space, size: -highest }
+    }
+  }
+}
+
+fn all_demands(site: Plant) -> List<Demand> {
+  claim every demand: Demand { result.has(demand) == belongs(site, demand) }
+
+  var demands = List<Demand>()
+  for link in 0..site.links.size {
+    invariant every demand: Demand {
+      demands.has(demand) == (demand is :drop(at, _) and at < link)
+    }
+
+    demands.push(:drop(link, :forward))
+    demands.push(:drop(link, :backward))
+  }
+
+  for space in 0..site.spaces.size {
+    invariant every demand: Demand {
+      demands.has(demand) == is_within(demand, site.links.size, space)
+    }
+
+    demands.push(:at_least(space))
+    demands.push(:at_most(space))
+  }
+
+  demands
+}
+
+// Finds the lowest pressures that are at or above `start`, and measures them from the outside.
+fn solve_from(site: Plant, start: [Int]) -> Outcome {
+  require start.size == site.spaces.size
+  claim is_right(site, result)
+
+  demands = all_demands(site)
+  gaps = demands.map(demand => gap_of(site, demand))
+  match solver.raise(gaps, start) {
+    :levels(levels) => :assigned(levels.map(level => level - levels[outside]))
+    :impossible(chain) => :conflict(chain.map(at => demands[at]))
+  }
+}
+
+// Returns the conflict, if there is one, without choosing good pressures.
+pub fn find_conflict(site: Plant) -> List<Demand>? {
+  :conflict(chain) = solve_from(site, List.filled(site.spaces.size, 0)) else return none
+  chain
+}
+
+// The pressure that a space gets if nothing is in the way.
+fn usual_level(space: Space, rules: Rules) -> Int {
+  space.grade.cleanliness * rules.grade_drop - if space.is_dusty { rules.dust_drop } else { 0 }
+}
+
+// Returns each space's usual pressure, or the highest that it can have if that's lower. Finding the
+// highest is raising with every gap turned over. With a conflict, any start leads to one.
+fn starting_levels(site: Plant) -> List<Int> {
+  turned = all_demands(site).map(demand => {
+    gap = gap_of(site, demand)
+    Gap { high: gap.low, low: gap.high, size: gap.size }
+  })
+
+  shallowest = List.filled_by(site.spaces.size, at => if at == outside { 0 } else { -max_pascals })
+  :levels(depths) = solver.raise(turned, shallowest) else return List.filled(site.spaces.size, 0)
+  List.filled_by(site.spaces.size, at => min(-depths[at], usual_level(site.spaces[at], site.rules)))
+}
+
+// A room goes below its usual pressure only as far as it must, and then above it only as far as it
+// must.
+pub fn assign(site: Plant) -> Outcome {
+  claim if result is :assigned(levels) { works(site, levels) }
+  claim if result is :conflict(chain) { can_never_be_met(site, chain) }
+  claim if result is :conflict(_) {
+    every levels: List<Int> { not works(site, levels) }
+  }
+
+  solve_from(site, starting_levels(site))
+}
