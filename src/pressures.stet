@@ -135,3 +135,13 @@ pub fn assign(site: Plant) -> Outcome {
 
   solve_from(site, starting_levels(site))
 }
+
+// Returns the links that a conflict passes through, in its order.
+pub fn links_in(chain: [Demand]) -> List<Size> {
+  var links = List<Size>()
+  for demand in chain {
+    if demand is :drop(link, _) { links.push_unique(link) }
+  }
+
+  links
+}

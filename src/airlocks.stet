@@ -1,0 +1,161 @@
+// Works out which doors need an airlock to settle a plant's conflicts.
+//
+// An airlock is an ordinary room that isn't dusty, and follows the ordinary rules. It helps because
+// it can be above both its neighbors, below both, or share a large drop between its two doors.
+import ./plant { Grade, Link, Plant, Space }
+import ./pressures
+
+// `shut` is for a link where no airlock was found to help.
+pub type Remedy = leave | airlock(Grade) | shut
+
+// Returns the grades that an airlock between two rooms may have, best first. A grade in between
+// also mends a route's skip, and otherwise an airlock is usually as clean as its cleaner side.
+pub fn grades_between(first: Grade, second: Grade) -> List<Grade> {
+  low = min(first.cleanliness, second.cleanliness)
+  high = max(first.cleanliness, second.cleanliness)
+  Grade.all
+    .filter(grade => low <= grade.cleanliness <= high)
+    .sorted_by(grade => (grade == first or grade == second, -grade.cleanliness))
+}
+
+// Returns the plant as it would be with a remedy for each link. A flow that was set by hand stays
+// on the door by which the air leaves the airlock.
+pub fn apply(site: Plant, remedies: [Remedy]) -> Plant {
+  require remedies.size == site.links.size
+
+  var spaces = copy site.spaces, links = List<Link>()
+  for at, link in site.links {
+    match remedies[at] {
+      :leave => links.push(link)
+      :shut => {}
+      :airlock(grade) => {
+        links.push(Link {
+          ..link,
+          second: spaces.size,
+          flow: if link.flow == :backward { link.flow } else { none },
+        })
+
+        links.push(Link {
+          ..link,
+          first: spaces.size,
+          flow: if link.flow == :forward { link.flow } else { none },
+        })
+
+        spaces.push(Space { grade })
+      }
+    }
+  }
+
+  Plant { spaces, links, rules: site.rules }
+}
+
+fn settles(site: Plant, remedies: [Remedy]) -> Bool {
+  pressures.find_conflict(apply(site, remedies)) is none
+}
+
+// Returns the links of the original plant that a conflict of the remedied one passes through.
+fn original_links(remedies: [Remedy], chain: [pressures.Demand]) -> List<Size> {
+  var origins = List<Size>()
+  for at, remedy in remedies {
+    match remedy {
+      :leave => origins.push(at)
+      :shut => {}
+      :airlock(_) => origins.extend([at, at])
+    }
+  }
+
+  Set.of(pressures.links_in(chain).map(at => origins[at])).keys()
+}
+
+fn airlocks_for(site: Plant, at: Size) -> List<Remedy> {
+  link = site.links[at]
+  grades_between(site.spaces[link.first].grade, site.spaces[link.second].grade)
+    .map(grade => Remedy.airlock(grade))
+}
+
+fn changed(remedies: [Remedy], at: Size, remedy: Remedy) -> List<Remedy> {
+  var next = copy remedies
+  next[at] = remedy
+  next
+}
+
+// An airlock does the most good where the grades are far apart, or there's powder.
+fn priority(site: Plant, link: Link) -> (Int, Bool) {
+  (first, second) = (site.spaces[link.first], site.spaces[link.second])
+  (
+    -(first.grade.cleanliness - second.grade.cleanliness).abs(),
+    not (first.is_dusty or second.is_dusty),
+  )
+}
+
+// Chooses what to do about one chain. The best airlock settles the whole plant, and the next best
+// settles this chain. Failing those, the chain may need several, or be beyond any.
+fn next_remedy(site: Plant, remedies: [Remedy], chain: [Size]) -> (Size, Remedy) {
+  ranked = chain.sorted_by(at => priority(site, site.links[at]))
+  choices = ranked
+    .filter(at => remedies[at] is :leave)
+    .flat_map(at => airlocks_for(site, at).map(remedy => (at, remedy)))
+
+  alone = Plant { spaces: site.spaces, links: chain.map(at => site.links[at]), rules: site.rules }
+  helpful = choices.filter(((at, remedy)) => settles(alone, chain.map(each => if each == at {
+    remedy
+  } else {
+    remedies[each]
+  })))
+
+  for (at, remedy) in helpful {
+    if settles(site, changed(remedies, at, remedy)) { return (at, remedy) }
+  }
+
+  helpful.first() else choices.first() else (ranked[0], Remedy.shut)
+}
+
+// Returns the remedies that ask less of the engineer than `remedy`, least first.
+fn milder_than(site: Plant, at: Size, remedy: Remedy) -> List<Remedy> {
+  match remedy {
+    :leave => []
+    :airlock(_) => [:leave]
+    :shut => [Remedy.leave] + airlocks_for(site, at)
+  }
+}
+
+// A later remedy can make an earlier one needless, so this eases each until none can be eased.
+fn ease(site: Plant, edit remedies: List<Remedy>) {
+  proved require remedies.size == site.links.size and settles(site, remedies)
+  claim remedies.size == site.links.size and settles(site, remedies)
+
+  var has_eased = true
+  while has_eased {
+    invariant remedies.size == site.links.size and settles(site, remedies)
+
+    has_eased = false
+    for at in 0..site.links.size {
+      invariant remedies.size == site.links.size and settles(site, remedies)
+
+      for milder in milder_than(site, at, remedies[at]) {
+        invariant remedies.size == site.links.size and settles(site, remedies)
+
+        trial = changed(remedies, at, milder)
+        if settles(site, trial) {
+          (remedies, has_eased) = (trial, true)
+          break
+        }
+      }
+    }
+  }
+}
+
+// Returns a remedy for each link. Together they leave no conflict, and each is needed, though
+// another set might be smaller.
+pub fn advise(site: Plant) -> List<Remedy> {
+  claim result.size == site.links.size and settles(site, result)
+
+  var remedies = List.filled(site.links.size, Remedy.leave)
+  while pressures.find_conflict(apply(site, remedies)) is some(chain) {
+    (at, remedy) = next_remedy(site, remedies, original_links(remedies, chain))
+    remedies[at] = remedy
+  }
+
+  ease(site, edit remedies)
+  remedies
+}

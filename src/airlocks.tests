@@ -1,0 +1,69 @@
+import ./plant { Rules }
+import ./plants { Sketch, door, dusty, plant_of, room }
+
+expect grades_between(:d, :d) == [:d]
+expect grades_between(:d, :c) == [:c, :d]
+expect grades_between(:b, :d) == [:c, :b, :d]
+
+test "a plant that works needs nothing" {
+  expect advise(plant_of([room(:d)], [door(0, 1)])) == [:leave]
+}
+
+test "two dusty rooms get an airlock that blows into both" {
+  site = plant_of([dusty(:d), dusty(:d)], [door(1, 2)])
+  expect advise(site) == [:airlock(:d)]
+  expect pressures.assign(apply(site, advise(site))) == :assigned([0, 0, 0, 10])
+}
+
+test "the airlock goes on the shortcut" {
+  site = plant_of([room(:d), room(:c), room(:b)], [door(0, 1), door(1, 2), door(3, 0), door(2, 3)])
+  expect advise(site) == [:leave, :leave, :airlock(:c), :leave]
+}
+
+test "one chain can need two airlocks" {
+  rooms = [room(:d), Space { grade: :c, fixed: 80 }]
+  expect advise(plant_of(rooms, [door(0, 1), door(1, 2)])) == [:airlock(:d), :airlock(:c)]
+}
+
+test "an airlock below both its neighbors protects a room that can't be raised enough" {
+  site = plant_of([room(:d)], [door(0, 1)], Rules { highest: 9 })
+  expect advise(site) == [:airlock(:unclassified)]
+  expect pressures.assign(apply(site, advise(site))) == :assigned([0, 9, -1])
+}
+
+test "no airlock makes up for weak air handling, but other conflicts still get theirs" {
+  rooms = [room(:d), dusty(:unclassified), dusty(:unclassified)]
+  site = plant_of(rooms, [door(0, 1), door(2, 3)], Rules { highest: 9, lowest: 0, dust_drop: 5 })
+  expect advise(site) == [:shut, :airlock(:unclassified)]
+}
+
+fn can_be_assigned(site: Plant, remedies: [Remedy]) -> Bool {
+  pressures.assign(apply(site, remedies)) is :assigned(_)
+}
+
+test "the remedies settle the plant, and each is needed" (sketch: Sketch) {
+  site = sketch.plant()
+  remedies = advise(site)
+  expect can_be_assigned(site, remedies)
+  for at, remedy in remedies {
+    if remedy is not :leave {
+      expect not can_be_assigned(site, changed(remedies, at, :leave))
+    }
+
+    if remedy is :shut {
+      expect airlocks_for(site, at)
+        .all(other => not can_be_assigned(site, changed(remedies, at, other)))
+    }
+  }
+}
+
+test "if one airlock is enough, no more is advised" (sketch: Sketch) {
+  site = sketch.plant()
+  as_drawn = List.filled(site.links.size, Remedy.leave)
+  advised = advise(site).filter(remedy => remedy is not :leave)
+  for at in 0..site.links.size {
+    if airlocks_for(site, at).any(one => can_be_assigned(site, changed(as_drawn, at, one))) {
+      expect advised is [] | [:airlock(_)]
+    }
+  }
+}

@@ -1,0 +1,78 @@
+// The squared sheet that a plan is drawn on. Rooms cover tiles, and doors are on the edges between.
+
+// The sheet reaches this many tiles each way, so that no arithmetic on a tile can overflow.
+const reach = 1_000_000
+
+pub table Direction | dx: Int | dy: Int {
+  left              | -1      | 0
+  right             | 1       | 0
+  up                | 0       | -1
+  down              | 0       | 1
+}
+
+pub data Tile { x: Int, y: Int }
+
+pub fn Tile.new(x: Int, y: Int) -> Tile { Tile { x, y } }
+
+pub fn Tile.is_on_sheet(self) -> Bool { -reach <= @x <= reach and -reach <= @y <= reach }
+
+pub fn Tile.step(self, direction: Direction) -> Tile { Tile(@x + direction.dx, @y + direction.dy) }
+
+pub fn Tile.neighbors(self) -> [Tile; 4] { [@step(:left), @step(:right), @step(:up), @step(:down)] }
+
+pub fn Tile.touches(self, other: Tile) -> Bool { (@x - other.x).abs() + (@y - other.y).abs() == 1 }
+
+pub type Side = right | bottom
+
+// An edge is named by the tile to its left or above it, so it has only one name.
+pub data Edge { tile: Tile, side: Side }
+
+pub fn Edge.between(a: Tile, b: Tile) -> Edge {
+  require a.touches(b)
+  claim (result.tile == a and result.far_tile() == b)
+    or (result.tile == b and result.far_tile() == a)
+
+  Edge { tile: Tile(min(a.x, b.x), min(a.y, b.y)), side: if a.y == b.y { :right } else { :bottom } }
+}
+
+pub fn Edge.far_tile(self) -> Tile {
+  match @side {
+    :right => @tile.step(:right)
+    :bottom => @tile.step(:down)
+  }
+}
+
+// Returns the tiles of the rectangle that has these opposite corners.
+pub fn rectangle(a: Tile, b: Tile) -> List<Tile> {
+  var tiles = List<Tile>()
+  for y in min(a.y, b.y)..=max(a.y, b.y) {
+    for x in min(a.x, b.x)..=max(a.x, b.x) { tiles.push(Tile(x, y)) }
+  }
+
+  tiles
+}
+
+// Splits tiles into the groups that are joined edge to edge, largest first, each in reading order.
+pub fn pieces(tiles: [Tile]) -> List<List<Tile>> {
+  var unvisited = Set.of(tiles), found = List<List<Tile>>()
+  for seed in tiles {
+    var piece = List<Tile>(), waiting: List<Tile> = [seed]
+    while waiting.pop() is some(tile) {
+      if not unvisited.has(tile) { continue }
+      _ = unvisited.swap_remove(tile)
+      piece.push(tile)
+      waiting.extend(tile.neighbors())
+    }
+
+    if not piece.is_empty() { found.push(piece.sorted_by(tile => (tile.y, tile.x))) }
+  }
+
+  found.sorted_by(piece => -piece.size)
+}
+
+expect rectangle(Tile(1, 0), Tile(0, -1)) == [Tile(0, -1), Tile(1, -1), Tile(0, 0), Tile(1, 0)]
+expect pieces([]).is_empty()
+
+test "tiles that only share a corner are separate pieces" {
+  expect pieces([Tile(0, 0), Tile(2, 1), Tile(1, 1)]) == [[Tile(1, 1), Tile(2, 1)], [Tile(0, 0)]]
+}

@@ -1,0 +1,107 @@
+// The engineer's drawing, and the ways to change it.
+import ./grid { Edge, Tile }
+import ./plant { Flow, Grade, Link, Opening, Pascals, Plant, Rules, Space, outside }
+
+pub type Purpose = ordinary | dusty | airlock
+
+pub data Room { name: Text, grade: Grade, purpose: Purpose = :ordinary, fixed: Pascals? = none }
+
+// A door or a hatch. A forward flow goes right or down.
+pub data Door { opening: Opening = :door, flow: Flow? = none }
+
+// Rooms are known by their position, which can change whenever tiles do. The first is the outside,
+// which has every tile that's not in `floor`. Each other room is one piece, and each door is in a
+// wall.
+pub type Plan {
+  pub readonly rooms: List<Room>,
+  pub readonly floor: Map<Tile, Size> = Map(),
+  pub readonly doors: Map<Edge, Door> = Map(),
+  pub rules: Rules = Rules {},
+}
+
+pub fn Plan.new() -> Plan {
+  Plan { rooms: [Room { name: "Outside", grade: :unclassified }] }
+}
+
+pub fn Plan.room_at(self, tile: Tile) -> Size { @floor.get(tile) else outside }
+
+// Returns the room to the left of an edge or above it, and then the other.
+pub fn Plan.rooms_beside(self, edge: Edge) -> (Size, Size) {
+  (@room_at(edge.tile), @room_at(edge.far_tile()))
+}
+
+pub fn Plan.is_wall(self, edge: Edge) -> Bool {
+  (near, far) = @rooms_beside(edge)
+  near != far
+}
+
+pub fn Plan.tiles_by_room(self) -> List<List<Tile>> {
+  var tiles = List.filled(@rooms.size, List<Tile>())
+  for tile, room in @floor { tiles[room].push(tile) }
+  tiles
+}
+
+// Draws a room over whatever was there.
+pub fn Plan.add_room(edit self, take room: Room, tiles: [Tile]) {
+  @rooms.push(room)
+  @give_tiles(@rooms.size - 1, tiles)
+}
+
+// Moves tiles into a room. Giving them to the outside erases them.
+pub fn Plan.give_tiles(edit self, room: Size, tiles: [Tile]) {
+  require room < @rooms.size and tiles.all(tile => tile.is_on_sheet())
+
+  for tile in tiles { @floor[tile] = room }
+  @tidy()
+}
+
+// A room that has been cut in two becomes two rooms, since the halves no longer share their air.
+// Rooms with no tiles go, and so do doors with no wall.
+fn Plan.tidy(edit self) {
+  var rooms: List<Room> = [@rooms[outside]], floor = Map<Tile, Size>()
+  for at, tiles in @tiles_by_room() {
+    if at == outside { continue }
+    room = @rooms[at]
+    for number, piece in grid.pieces(tiles) {
+      for tile in piece { floor[tile] = rooms.size }
+      rooms.push(
+        if number == 0 { room } else { Room { ..room, name: "{room.name} ({number + 1})" } }
+      )
+    }
+  }
+
+  @doors.retain((edge, _) => floor.get(edge.tile) != floor.get(edge.far_tile()))
+  (@rooms, @floor) = (rooms, floor)
+}
+
+pub fn Plan.change_room(edit self, room: Size, change: fn(edit Room)) {
+  require outside < room < @rooms.size
+
+  change(edit @rooms[room])
+}
+
+pub fn Plan.put_door(edit self, edge: Edge, door: Door) {
+  require @is_wall(edge)
+
+  @doors[edge] = door
+}
+
+pub fn Plan.remove_door(edit self, edge: Edge) { @doors.retain((each, _) => each != edge) }
+
+fn Plan.link_at(self, edge: Edge, door: Door) -> Link {
+  (first, second) = @rooms_beside(edge)
+  Link { first, second, opening: door.opening, flow: door.flow }
+}
+
+// The plant's spaces are in the order of `rooms`, and its links in the order of `doors`.
+pub fn Plan.plant(self) -> Plant {
+  Plant {
+    spaces: @rooms.map(room => Space {
+      grade: room.grade,
+      is_dusty: room.purpose is :dusty,
+      fixed: room.fixed,
+    }),
+    links: @doors.map((edge, door) => @link_at(edge, door)),
+    rules: @rules,
+  }
+}

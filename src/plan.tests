@@ -1,0 +1,44 @@
+import ./plans { Stroke, below, drawn_by, right_of, row_of }
+
+fn names(drawing: Plan) -> List<Text> { drawing.rooms.map(room => room.name) }
+
+test "the plant has each room's settings and each door's two sides" {
+  var drawing = row_of([:d, :c])
+  drawing.change_room(2, room => (room.purpose, room.fixed) = (:dusty, 5))
+  drawing.put_door(below(2, 1), Door { opening: :hatch, flow: :backward })
+  drawing.rules.grade_drop = 15
+  expect drawing.plant() == Plant {
+    spaces: [
+      Space { grade: :unclassified },
+      Space { grade: :d },
+      Space { grade: :c, is_dusty: true, fixed: 5 },
+    ],
+    links: [
+      Link { first: 1, second: 2 },
+      Link { first: 2, second: 0, opening: :hatch, flow: :backward },
+    ],
+    rules: Rules { grade_drop: 15 },
+  }
+}
+
+test "a room that's cut in two becomes two rooms" {
+  var drawing = Plan()
+  drawing.add_room(Room { name: "Hall", grade: :c }, grid.rectangle(Tile(0, 0), Tile(3, 0)))
+  drawing.add_room(Room { name: "Lock", grade: :d }, [Tile(1, 0)])
+  expect names(drawing) == ["Outside", "Hall", "Hall (2)", "Lock"]
+  expect drawing.room_at(Tile(0, 0)) == 2 and drawing.rooms[2].grade == :c
+}
+
+test "a door stays as long as its wall does" {
+  var drawing = row_of([:d, :c, :b])
+  drawing.give_tiles(outside, drawing.tiles_by_room()[1])
+  expect names(drawing) == ["Outside", "R2", "R3"] and drawing.doors.size == 2
+  drawing.give_tiles(1, drawing.tiles_by_room()[2])
+  expect names(drawing) == ["Outside", "R2"] and drawing.doors.keys() == [right_of(1, 0)]
+}
+
+test "each room is one piece, and each door is in a wall" (strokes: List<Stroke>) {
+  drawing = drawn_by(strokes)
+  for at, tiles in drawing.tiles_by_room() { expect grid.pieces(tiles).size == Int(at != outside) }
+  expect drawing.plant().links.all(link => link.first != link.second)
+}

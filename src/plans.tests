@@ -1,0 +1,53 @@
+// Builds plans for tests.
+import ./grid { Edge, Side, Tile }
+import ./plan { Door, Plan, Purpose, Room }
+import ./plant { Grade }
+
+pub fn right_of(x: Int, y: Int) -> Edge { Edge { tile: Tile(x, y), side: :right } }
+pub fn below(x: Int, y: Int) -> Edge { Edge { tile: Tile(x, y), side: :bottom } }
+
+// Returns rooms of two by two tiles in a row, with a door between each pair in the top row.
+pub fn row_of(grades: [Grade]) -> Plan {
+  var drawing = Plan()
+  for at, grade in grades {
+    drawing.add_room(
+      Room { name: "R{at + 1}", grade },
+      grid.rectangle(Tile(2 * at, 0), Tile(2 * at + 1, 1)),
+    )
+    if at > 0 { drawing.put_door(right_of(2 * at - 1, 0), Door {}) }
+  }
+
+  drawing
+}
+
+pub type Near = Int where 0 <= it <= 3
+
+pub type Stroke =
+  | room(Near, Near, Near, Near, Grade, Purpose)
+  | erase(Near, Near)
+  | extend(Near, Near, Near, Near)
+  | door(Near, Near, Side, Door)
+
+// Draws over a row of two rooms, so that even a few strokes meet something.
+pub fn drawn_by(strokes: [Stroke]) -> Plan {
+  var drawing = row_of([:d, :b])
+  for stroke in strokes {
+    match stroke {
+      :room(x, y, to_x, to_y, grade, purpose) => drawing.add_room(
+        Room { name: "R", grade, purpose },
+        grid.rectangle(Tile(x, y), Tile(to_x, to_y)),
+      )
+      :erase(x, y) => drawing.give_tiles(plant.outside, [Tile(x, y)])
+      :extend(x, y, to_x, to_y) => drawing.give_tiles(
+        drawing.room_at(Tile(x, y)),
+        grid.rectangle(Tile(x, y), Tile(to_x, to_y)),
+      )
+      :door(x, y, side, door) => {
+        edge = Edge { tile: Tile(x, y), side }
+        if drawing.is_wall(edge) { drawing.put_door(edge, door) }
+      }
+    }
+  }
+
+  drawing
+}
