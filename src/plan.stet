@@ -9,6 +9,14 @@ pub data Room { name: Text, grade: Grade, purpose: Purpose = :ordinary, fixed: P
 // A door or a hatch. A forward flow goes right or down.
 pub data Door { opening: Opening = :door, flow: Flow? = none }
 
+pub type Traffic = staff | materials
+
+pub data Route { traffic: Traffic, path: List<Tile> }
+  where path.size > 0
+      and path.all(tile => tile.is_on_sheet())
+      and every at in 1..path.size { path[at - 1].touches(path[at]) },
+    "a route has to move one tile at a time"
+
 // Rooms are known by their position, which can change whenever tiles do. The first is the outside,
 // which has every tile that's not in `floor`. Each other room is one piece, and each door is in a
 // wall.
@@ -16,6 +24,7 @@ pub type Plan {
   pub readonly rooms: List<Room>,
   pub readonly floor: Map<Tile, Size> = Map(),
   pub readonly doors: Map<Edge, Door> = Map(),
+  pub routes: List<Route> = [],
   pub rules: Rules = Rules {},
 }
 
