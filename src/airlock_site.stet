@@ -1,0 +1,53 @@
+// Finds a place for an airlock on the drawing.
+import ./grid { Edge, Tile }
+import ./plan { Door, Plan, Room }
+import ./plant { Flow }
+import ./routes
+
+fn flow_out_of(tile: Tile, edge: Edge) -> Flow {
+  if edge.tile == tile { :forward } else { :backward }
+}
+
+// Makes an airlock of `tile`, which is beside the door, with a second door to `inner`. Returns none
+// if that would cut the room in two, or take another door from it.
+fn build_on(drawing: Plan, edge: Edge, grade: plant.Grade, tile: Tile, inner: Tile) -> Plan? {
+  door = try drawing.doors.get(edge)
+  door_count = tile.neighbors().count(next => drawing.doors.has(Edge.between(tile, next)))
+  if door_count > 1 or not tile.is_on_sheet() or drawing.room_at(inner) != drawing.room_at(tile) {
+    return none
+  }
+
+  var built = copy drawing
+  number = drawing.rooms.count(room => room.purpose is :airlock) + 1
+  built.add_room(Room { name: "Airlock {number}", grade, purpose: :airlock }, [tile])
+  if built.rooms.size != drawing.rooms.size + 1 { return none }
+
+  inner_edge = Edge.between(tile, inner)
+  if door.flow is some(flow) and flow != flow_out_of(tile, edge) {
+    built.put_door(edge, Door { opening: door.opening })
+    built.put_door(inner_edge, Door { opening: door.opening, flow: flow_out_of(tile, inner_edge) })
+  } else {
+    built.put_door(inner_edge, Door { opening: door.opening })
+  }
+
+  built
+}
+
+fn route_flag_count(drawing: Plan) -> Int {
+  drawing.routes.sum(route => routes.flags(drawing, route).size)
+}
+
+// Returns the plan with an airlock of one tile at this door, or none if neither side has room. It
+// goes where it troubles the routes least, and then where its doors face each other.
+pub fn build(drawing: Plan, edge: Edge, grade: plant.Grade) -> Plan? {
+  var choices = List<(Plan, Bool)>()
+  for (tile, across) in [(edge.tile, edge.far_tile()), (edge.far_tile(), edge.tile)] {
+    for inner in tile.neighbors() {
+      built = build_on(drawing, edge, grade, tile, inner) else continue
+      choices.push((built, inner.x != across.x and inner.y != across.y))
+    }
+  }
+
+  (best, _) = try choices.min_by(((built, is_bent)) => (route_flag_count(built), is_bent))
+  best
+}
