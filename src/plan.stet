@@ -114,3 +114,10 @@ pub fn Plan.plant(self) -> Plant {
     rules: @rules,
   }
 }
+
+pub fn Plan.route_name(self, route: Size) -> Text { "Route {route + 1} ({@routes[route].traffic})" }
+
+// Names a door, as in "the hatch between Store and Lab".
+pub fn Plan.door_name(self, link: Link) -> Text {
+  "the {link.opening} between {@rooms[link.first].name} and {@rooms[link.second].name}"
+}

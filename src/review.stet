@@ -1,0 +1,174 @@
+// Everything that the program has to say about a plan: its pressures, and what's wrong with it.
+import ./airlocks
+import ./grid { Edge, Tile }
+import ./plan { Plan }
+import ./plant { Grade, Plant }
+import ./pressures { Demand }
+import ./routes
+
+pub type Kind =
+  | needs_airlock(Grade)
+  | beyond_airlock
+  | chain_door(number: Size)  // Its place in the chain, from 1.
+  | chain_limit
+  | route_fault(routes.Fault)
+  | warning
+
+pub type Place = tile(Tile) | edge(Edge)
+
+pub data Finding { kind: Kind, place: Place, text: Text }
+
+// `shortfall` is how many pascals the demands of the chain are from fitting.
+pub type Verdict = assigned(List<Int>) | impossible(shortfall: Int)
+
+pub data Review { verdict: Verdict, findings: List<Finding> }
+
+pub fn Review.of(drawing: Plan) -> Review {
+  claim if result.verdict is :assigned(levels) { pressures.works(drawing.plant(), levels) }
+  claim if result.verdict is :impossible(_) {
+    every levels: List<Int> { not pressures.works(drawing.plant(), levels) }
+  }
+
+  site = drawing.plant()
+  others = route_findings(drawing) + dirt_warnings(drawing, site) + airlock_warnings(drawing, site)
+  match pressures.assign(site) {
+    :assigned(levels) => Review { verdict: :assigned(levels), findings: others }
+    :conflict(chain) => Review {
+      verdict: :impossible(chain.sum(demand => pressures.gap_of(site, demand).size)),
+      findings: chain_findings(drawing, site, chain) + remedy_findings(drawing, site) + others,
+    }
+  }
+}
+
+// Returns how much lower the pressure is beyond an edge, going right or down.
+pub fn Review.drop_across(self, drawing: Plan, edge: Edge) -> Int? {
+  :assigned(levels) = @verdict else return none
+  (near, far) = drawing.rooms_beside(edge)
+  levels[near] - levels[far]
+}
+
+pub fn Review.advised_airlock(self, edge: Edge) -> Grade? {
+  for finding in @findings {
+    if finding.kind is :needs_airlock(grade) and finding.place == :edge(edge) { return grade }
+  }
+
+  none
+}
+
+fn place_of_room(drawing: Plan, room: Size) -> Place { :tile(drawing.tiles_by_room()[room][0]) }
+
+fn explain(drawing: Plan, site: Plant, demand: Demand) -> Text {
+  gap = pressures.gap_of(site, demand)
+  (high, low) = (drawing.rooms[gap.high], drawing.rooms[gap.low])
+  match demand {
+    :drop(at, flow) => {
+      link = site.links[at]
+      must = "{high.name} must be {gap.size} Pa above {low.name}"
+      match pressures.least_drop(site, link, flow).1 {
+        :keep_dirt_out => "{must} to keep dirt out."
+        :hold_powder_in => "{must} to hold its powder in."
+        :set_by_hand => "{must} for the flow you set."
+        :still_opens => "{low.name} can be only {-gap.size} Pa above {high.name}, or the {link.opening} won't open."
+      }
+    }
+    :at_least(_) if high.fixed is some(fixed) => "{high.name} is fixed at {fixed} Pa."
+    :at_most(_) if low.fixed is some(fixed) => "{low.name} is fixed at {fixed} Pa."
+    :at_least(_) => "{high.name} can't go below {gap.size} Pa."
+    :at_most(_) => "{low.name} can't go above {-gap.size} Pa."
+  }
+}
+
+// A chain is a loop, so it can start anywhere. It reads best if it ends with the limit that the
+// drops run into.
+fn chain_findings(drawing: Plan, site: Plant, chain: [Demand]) -> List<Finding> {
+  last = chain.find_min_by(demand => pressures.gap_of(site, demand).size)
+    else panic("a conflict has a demand")
+  edges = drawing.doors.keys()
+  told = chain[last + 1..] + chain[..last + 1]
+  links = pressures.links_in(told)
+  told.map(demand => {
+    text = explain(drawing, site, demand)
+    match demand {
+      :drop(link, _) => {
+        position = links.find(link) else panic("the links come from this chain")
+        Finding { kind: :chain_door(position + 1), place: :edge(edges[link]), text }
+      }
+      :at_least(room) | :at_most(room) => Finding {
+        kind: :chain_limit,
+        place: place_of_room(drawing, room),
+        text,
+      }
+    }
+  })
+}
+
+fn remedy_findings(drawing: Plan, site: Plant) -> List<Finding> {
+  edges = drawing.doors.keys()
+  var findings = List<Finding>()
+  for at, remedy in airlocks.advise(site) {
+    door = drawing.door_name(site.links[at])
+    (kind, text) = match remedy {
+      :leave => continue
+      :airlock(grade) =>
+        (Kind.needs_airlock(grade), "Put a grade {grade.letter} airlock at {door}.")
+      :shut =>
+        (Kind.beyond_airlock, "No airlock was found to settle {door}. Remove it, or ease a rule.")
+    }
+
+    findings.push(Finding { kind, place: :edge(edges[at]), text })
+  }
+
+  findings
+}
+
+fn route_findings(drawing: Plan) -> List<Finding> {
+  var findings = List<Finding>()
+  for at, route in drawing.routes {
+    for flag in routes.flags(drawing, route) {
+      from = drawing.rooms[drawing.room_at(flag.from)]
+      to = drawing.rooms[drawing.room_at(flag.to)]
+      fault = match flag.fault {
+        :skips_grade =>
+          "skips from {from.grade.letter} in {from.name} to {to.grade.letter} in {to.name}"
+        :no_door => "has no door from {from.name} to {to.name}"
+        :staff_through_hatch => "climbs through a hatch from {from.name} to {to.name}"
+      }
+
+      text = "{drawing.route_name(at)} {fault}."
+      findings.push(Finding { kind: :route_fault(flag.fault), place: :edge(flag.edge()), text })
+    }
+  }
+
+  findings
+}
+
+// The exception for dusty rooms lets dirt in, so the engineer is told wherever it's used.
+fn dirt_warnings(drawing: Plan, site: Plant) -> List<Finding> {
+  if not site.rules.dusty_may_draw_dirt { return [] }
+  edges = drawing.doors.keys()
+  var findings = List<Finding>()
+  for at, link in site.links {
+    for (from, to) in [(link.first, link.second), (link.second, link.first)] {
+      (source, target) = (drawing.rooms[from], drawing.rooms[to])
+      if target.purpose is :dusty and target.grade.cleanliness > source.grade.cleanliness {
+        text = "To hold its powder in, {target.name} draws dirtier air from {source.name}."
+        findings.push(Finding { kind: :warning, place: :edge(edges[at]), text })
+      }
+    }
+  }
+
+  findings
+}
+
+fn airlock_warnings(drawing: Plan, site: Plant) -> List<Finding> {
+  var findings = List<Finding>()
+  for at, room in drawing.rooms {
+    if room.purpose is not :airlock { continue }
+    count = site.links.count(link => link.first == at or link.second == at)
+    if count == 2 { continue }
+    text = "An airlock has two doors, but {room.name} has {count}."
+    findings.push(Finding { kind: :warning, place: place_of_room(drawing, at), text })
+  }
+
+  findings
+}

@@ -1,0 +1,83 @@
+import ./airlock_site
+import ./example
+import ./plan { Door }
+import ./plans { Stroke, below, drawn_by, right_of, row_of }
+
+fn texts(drawing: Plan) -> List<Text> { Review.of(drawing).findings.map(finding => finding.text) }
+
+test "the example has a chain of four doors, two airlocks and a skip" {
+  drawing = example.tablet_factory()
+  expect Review.of(drawing).verdict == :impossible(5)
+  expect texts(drawing) == [
+    "Test lab must be 10 Pa above Lab prep to keep dirt out.",
+    "Lab prep must be 10 Pa above Corridor to keep dirt out.",
+    "Corridor must be 10 Pa above Warehouse to keep dirt out.",
+    "Test lab can be only 25 Pa above Warehouse, or the hatch won't open.",
+    "Put a grade C airlock at the hatch between Warehouse and Test lab.",
+    "Put a grade D airlock at the door between Milling and Press.",
+    "Route 2 (materials) skips from U in Warehouse to B in Test lab.",
+  ]
+  edges = [
+    right_of(3, 1),
+    below(5, 1),
+    right_of(1, 2),
+    right_of(1, 0),
+    right_of(1, 0),
+    right_of(5, 4),
+    right_of(1, 0),
+  ]
+  expect Review.of(drawing).findings.map(finding => finding.place)
+    == edges.map(edge => Place.edge(edge))
+}
+
+test "a chain can run from a fixed pressure to a limit" {
+  var drawing = row_of([:d, :c])
+  drawing.change_room(1, room => room.fixed = 55)
+  expect texts(drawing) == [
+    "R2 must be 10 Pa above R1 to keep dirt out.",
+    "R1 is fixed at 55 Pa.",
+    "R2 can't go above 60 Pa.",
+    "Put a grade D airlock at the door between R1 and R2.",
+  ]
+}
+
+test "a flow that's set against the grades is a conflict" {
+  var drawing = row_of([:d, :c])
+  drawing.put_door(right_of(1, 0), Door { flow: :forward })
+  expect texts(drawing)[..2] == [
+    "R2 must be 10 Pa above R1 to keep dirt out.",
+    "R1 must be 5 Pa above R2 for the flow you set.",
+  ]
+}
+
+test "dirty air in a dusty room and an airlock with one door get warnings" {
+  var drawing = row_of([:d, :c])
+  drawing.change_room(1, room => room.purpose = :airlock)
+  drawing.change_room(2, room => room.purpose = :dusty)
+  expect Review.of(drawing).drop_across(drawing, right_of(1, 0)) == 10
+  expect texts(drawing) == [
+    "To hold its powder in, R2 draws dirtier air from R1.",
+    "An airlock has two doors, but R1 has 1.",
+  ]
+}
+
+test "a conflict has doors and advice, and following the advice settles it" (
+  strokes: List<Stroke>,
+  is_lenient: Bool,
+) {
+  var drawing = drawn_by(strokes)
+  drawing.rules.dusty_may_draw_dirt = is_lenient
+  before = Review.of(drawing)
+  expect (before.verdict is :impossible(_))
+    == before.findings.any(finding => finding.kind is :chain_door(_))
+  for finding in before.findings {
+    :edge(edge) = finding.place else continue
+    if finding.kind is :beyond_airlock { drawing.remove_door(edge) }
+    if finding.kind is :needs_airlock(grade) {
+      // Where there's no room for it, the engineer has to redraw.
+      drawing = airlock_site.build(drawing, edge, grade) else return
+    }
+  }
+
+  expect Review.of(drawing).verdict is :assigned(_)
+}
