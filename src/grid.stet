@@ -42,6 +42,8 @@ pub fn Edge.far_tile(self) -> Tile {
   }
 }
 
+pub type Place = tile(Tile) | edge(Edge)
+
 // Returns the tiles of the rectangle that has these opposite corners.
 pub fn rectangle(a: Tile, b: Tile) -> List<Tile> {
   var tiles = List<Tile>()

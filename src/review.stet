@@ -1,6 +1,6 @@
 // Everything that the program has to say about a plan: its pressures, and what's wrong with it.
 import ./airlocks
-import ./grid { Edge, Tile }
+import ./grid { Edge, Place }
 import ./plan { Plan }
 import ./plant { Grade, Plant }
 import ./pressures { Demand }
@@ -13,8 +13,6 @@ pub type Kind =
   | chain_limit
   | route_fault(routes.Fault)
   | warning
-
-pub type Place = tile(Tile) | edge(Edge)
 
 pub data Finding { kind: Kind, place: Place, text: Text }
 

@@ -1,0 +1,245 @@
+// Paints a plan and its review in the cells of a terminal.
+import extra/tui { Color, Frame, Run, Style }
+import ./grid { Edge, Place, Side, Tile }
+import ./plan { Plan, Route }
+import ./plant { Grade, Opening, outside }
+import ./review { Finding, Kind, Review }
+
+// A tile's first column and row are its left and top edges.
+const tile_width = 6
+const tile_height = 3
+
+const faint = Style { dim: true }
+const air = Style { color: :cyan, bold: true }
+
+// Indexed by the walls that meet: 1 for left, 2 for right, 4 for up and 8 for down.
+const corners = [" ", "╴", "╶", "─", "╵", "┘", "└", "┴", "╷", "┐", "┌", "┬", "│", "┤", "├", "┼"]
+
+// A terminal cell, counted from the top left corner of tile 0, 0.
+pub data Cell { column: Int, row: Int }
+
+fn corner_of(tile: Tile) -> Cell {
+  Cell { column: tile.x * tile_width, row: tile.y * tile_height }
+}
+
+fn Cell.moved(self, columns: Int, rows: Int) -> Cell {
+  Cell { column: @column + columns, row: @row + rows }
+}
+
+pub fn center_of(place: Place) -> Cell {
+  match place {
+    :tile(tile) => corner_of(tile).moved(3, 2)
+    :edge(Edge { tile, side: :right }) => corner_of(tile).moved(tile_width, 2)
+    :edge(Edge { tile, side: :bottom }) => corner_of(tile).moved(3, tile_height)
+  }
+}
+
+table floor_color(grade: Grade) -> Color {
+  :unclassified => :numbered(237)
+  :d            => :numbered(58)
+  :c            => :numbered(22)
+  :b            => :numbered(24)
+  :a            => :numbered(54)
+}
+
+// `sign` is 1 if the air goes right or down, and 0 if it's still.
+table door_symbol(opening: Opening, side: Side, sign: Int) -> Str {
+  :door  | :right  | 1  => "►"
+  :door  | :right  | -1 => "◄"
+  :door  | :bottom | 1  => "▼"
+  :door  | :bottom | -1 => "▲"
+  :door  | _       | _  => "■"
+  :hatch | :right  | 1  => "▷"
+  :hatch | :right  | -1 => "◁"
+  :hatch | :bottom | 1  => "▽"
+  :hatch | :bottom | -1 => "△"
+  :hatch | _       | _  => "□"
+}
+
+// Returns the mark for a finding, which is the same on the drawing and in the list beside it.
+pub fn mark(kind: Kind) -> Run {
+  (text, color): (Text, Color) = match kind {
+    :chain_door(number) => (if number <= 9 { "{number}" } else { "+" }, :red)
+    :chain_limit => ("#", :red)
+    :needs_airlock(_) => ("◆", :green)
+    :beyond_airlock => ("✗", :red)
+    :route_fault(_) => ("!", :yellow)
+    :warning => ("?", :magenta)
+  }
+
+  Run { text, style: Style { color, bold: true, reverse: true } }
+}
+
+// The part of the sheet that starts at `origin` and fills `frame`.
+pub type Picture { pub readonly frame: Frame, origin: Cell }
+
+pub fn Picture.new(
+  size: (Int, Int),
+  origin: Cell,
+  drawing: Plan,
+  report: Review,
+  route: Route?,
+) -> Picture {
+  var picture = Picture { frame: Frame.new(size), origin }
+  tiles = picture.visible_tiles()
+  for tile in tiles { picture.paint_tile(drawing, tile) }
+  if route is some(shown) { picture.paint_route(drawing, shown) }
+  picture.paint_labels(drawing, report, tiles)
+  for edge, door in drawing.doors {
+    sign = if report.drop_across(drawing, edge) is some(drop) { drop.sign() } else { 0 }
+    picture.put(center_of(:edge(edge)), door_symbol(door.opening, edge.side, sign), air)
+  }
+
+  // Where two marks fall on one cell, the earlier finding matters more.
+  for finding in reverse report.findings { picture.paint_mark(finding) }
+  picture
+}
+
+fn Picture.put(edit self, cell: Cell, text: Str, style: Style) {
+  @frame.put(cell.column - @origin.column, cell.row - @origin.row, text, style)
+}
+
+fn tile_under(cell: Cell) -> Tile {
+  Tile(cell.column.floor_div(tile_width), cell.row.floor_div(tile_height))
+}
+
+fn Picture.visible_tiles(self) -> List<Tile> {
+  grid.rectangle(
+    tile_under(@origin),
+    tile_under(@origin.moved(@frame.columns - 1, @frame.rows - 1)),
+  )
+}
+
+fn floor_style(drawing: Plan, room: Size) -> Style {
+  if room == outside { return Style {} }
+  Style { color: :numbered(255), background: floor_color(drawing.rooms[room].grade) }
+}
+
+fn Picture.paint_tile(edit self, drawing: Plan, tile: Tile) {
+  corner = corner_of(tile)
+  room = drawing.room_at(tile)
+  fill = if drawing.rooms[room].purpose is :dusty { "░" } else { " " }
+  for row in 0..tile_height {
+    @put(corner.moved(0, row), fill.repeat(tile_width), Style {
+      ..floor_style(drawing, room),
+      dim: true,
+    })
+  }
+
+  diagonal = tile.step(:left).step(:up)
+  left = drawing.is_wall(Edge { tile: diagonal, side: :bottom })
+  up = drawing.is_wall(Edge { tile: diagonal, side: :right })
+  right = drawing.is_wall(Edge.between(tile, tile.step(:up)))
+  down = drawing.is_wall(Edge.between(tile, tile.step(:left)))
+  if right { @put(corner, "─".repeat(tile_width), Style {}) }
+  if down {
+    for row in 0..tile_height { @put(corner.moved(0, row), "│", Style {}) }
+  }
+
+  walls = Int(left) + 2 * Int(right) + 4 * Int(up) + 8 * Int(down)
+  if walls > 0 {
+    @put(corner, corners[walls], Style {})
+  } else if room == outside {
+    @put(corner, "·", faint)
+  }
+}
+
+fn Picture.paint_route(edit self, drawing: Plan, route: Route) {
+  for at, tile in route.path {
+    next = route.path.get(at + 1) else tile
+    for dot in 0..3 {
+      cell = center_of(:tile(tile)).moved(2 * dot * (next.x - tile.x), dot * (next.y - tile.y))
+      style = floor_style(drawing, drawing.room_at(tile_under(cell)))
+      @put(cell, if route.traffic is :staff { "•" } else { "▪" }, Style {
+        ..style,
+        color: :numbered(214),
+      })
+    }
+  }
+}
+
+// Each room's label goes on its widest row of tiles in view, so a large room keeps it as it
+// scrolls.
+fn Picture.paint_labels(edit self, drawing: Plan, report: Review, tiles: [Tile]) {
+  var widest = Map<Size, (Tile, Size)>()
+  for run in tiles.chunks_by(tile => (tile.y, drawing.room_at(tile))) {
+    edit best = widest.get_or_insert(drawing.room_at(run[0]), (run[0], run.size))
+    if run.size > best.1 { best = (run[0], run.size) }
+  }
+
+  for at, (tile, count) in widest {
+    if at == outside { continue }
+    room = drawing.rooms[at]
+    width = count * tile_width - 1
+    lines = [short_name(room, width), grade_and_level(room, report, at, width)]
+    for row, line in lines {
+      text = tui.truncate(line, width)
+      cell = corner_of(tile).moved(1 + (width - tui.display_width(text)) / 2, 1 + row)
+      @put(cell, text, Style { ..floor_style(drawing, at), bold: row == 1 })
+    }
+  }
+}
+
+fn short_name(room: plan.Room, width: Int) -> Text {
+  if room.purpose is :airlock and tui.display_width(room.name) > width { "Lock" } else { room.name }
+}
+
+// The pressure matters more than the grade, which the color also shows.
+fn grade_and_level(room: plan.Room, report: Review, at: Size, width: Int) -> Text {
+  :assigned(levels) = report.verdict else return room.grade.letter
+  both = "{room.grade.letter} {signed(levels[at])}"
+  if both.size <= width { both } else { signed(levels[at]) }
+}
+
+pub fn signed(pascals: Int) -> Text {
+  if pascals > 0 { "+{pascals}" } else { "{pascals}" }
+}
+
+// A route's flag, an airlock and a place in the chain each have their own cell at a door, so none
+// of them hides another.
+fn Picture.paint_mark(edit self, finding: Finding) {
+  is_upright = finding.place is :edge(Edge { side: :right, .. })
+  (columns, rows) = match finding.kind {
+    :chain_door(_) => (0, 0)
+    :route_fault(_) => if is_upright { (0, -1) } else { (-1, 0) }
+    :needs_airlock(_) | :beyond_airlock | :chain_limit | :warning => if finding.place is :tile(_) {
+      (2, -1)
+    } else {
+      (1, 0)
+    }
+  }
+
+  run = mark(finding.kind)
+  @put(center_of(finding.place).moved(columns, rows), run.text, run.style)
+}
+
+pub fn Picture.highlight_tiles(edit self, a: Tile, b: Tile) {
+  first = corner_of(Tile(min(a.x, b.x), min(a.y, b.y)))
+  last = corner_of(Tile(max(a.x, b.x) + 1, max(a.y, b.y) + 1))
+  @invert(first.moved(1, 1), last.moved(-1, -1))
+}
+
+pub fn Picture.highlight(edit self, place: Place) {
+  center = center_of(place)
+  match place {
+    :tile(tile) => @highlight_tiles(tile, tile)
+    :edge(Edge { side: :right, .. }) => @invert(center.moved(-1, -1), center.moved(1, 0))
+    :edge(Edge { side: :bottom, .. }) => @invert(center.moved(-2, 0), center.moved(2, 0))
+  }
+}
+
+fn Picture.invert(edit self, first: Cell, last: Cell) {
+  left = max(first.column - @origin.column, 0)
+  width = min(last.column - @origin.column + 1, @frame.columns) - left
+  if width <= 0 { return }
+  for row, runs in @frame.runs() {
+    if not first.row <= @origin.row + row <= last.row { continue }
+    var strip = Frame.new((width, 1))
+    strip.put_row(-left, 0, runs.map(run => Run {
+      text: run.text,
+      style: Style { ..run.style, reverse: not run.style.reverse, dim: false },
+    }))
+
+    @frame.put_frame(left, row, strip)
+  }
+}
