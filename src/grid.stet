@@ -44,6 +44,25 @@ pub fn Edge.far_tile(self) -> Tile {
 
 pub type Place = tile(Tile) | edge(Edge)
 
+pub fn Place.near_tile(self) -> Tile {
+  match self {
+    :tile(tile) => tile
+    :edge(edge) => edge.tile
+  }
+}
+
+// Steps from a tile to its edge, from an edge to the tile beside it, or along to the next edge.
+pub fn Place.step(self, direction: Direction) -> Place {
+  match self {
+    :tile(tile) => :edge(Edge.between(tile, tile.step(direction)))
+    :edge(edge) => match (edge.side, direction) {
+      (:right, :left) | (:bottom, :up) => :tile(edge.tile)
+      (:right, :right) | (:bottom, :down) => :tile(edge.far_tile())
+      else => :edge(Edge { ..edge, tile: edge.tile.step(direction) })
+    }
+  }
+}
+
 // Returns the tiles of the rectangle that has these opposite corners.
 pub fn rectangle(a: Tile, b: Tile) -> List<Tile> {
   var tiles = List<Tile>()

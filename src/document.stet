@@ -1,0 +1,45 @@
+// A plan together with its review, and the versions to undo and redo.
+import ./plan { Plan }
+import ./review { Review }
+
+// These are frozen because the interface copies its state for each key.
+pub type Document {
+  pub readonly drawing: Frozen<Plan>,
+  pub readonly report: Frozen<Review>,
+  past: List<Frozen<Plan>> = [],
+  future: List<Frozen<Plan>> = [],
+}
+  // The pressures on the screen are never those of an earlier drawing.
+  claim @report.value == Review.of(@drawing.value)
+
+pub fn Document.new(take drawing: Plan) -> Document {
+  Document { report: Frozen.of(Review.of(drawing)), drawing: Frozen.of(drawing) }
+}
+
+pub fn Document.change(edit self, change: fn(edit Plan)) {
+  var next = copy @drawing.value
+  change(edit next)
+  if next == @drawing.value { return }
+  @future.clear()
+  @past.push(@switch_to(Frozen.of(next)))
+}
+
+// Returns false if there's nothing to undo.
+pub fn Document.undo(edit self) -> Bool {
+  earlier = @past.pop() else return false
+  @future.push(@switch_to(earlier))
+  true
+}
+
+// Returns false if there's nothing to redo.
+pub fn Document.redo(edit self) -> Bool {
+  later = @future.pop() else return false
+  @past.push(@switch_to(later))
+  true
+}
+
+// Returns the version that was replaced.
+fn Document.switch_to(edit self, take version: Frozen<Plan>) -> Frozen<Plan> {
+  @report = Frozen.of(Review.of(version.value))
+  replace(edit @drawing, version)
+}
