@@ -18,8 +18,7 @@ fn build_on(drawing: Plan, edge: Edge, grade: plant.Grade, tile: Tile, inner: Ti
   }
 
   var built = copy drawing
-  number = drawing.rooms.count(room => room.purpose is :airlock) + 1
-  built.add_room(Room { name: "Airlock {number}", grade, purpose: :airlock }, [tile])
+  built.add_room(Room { name: drawing.unused_name("Airlock"), grade, purpose: :airlock }, [tile])
   if built.rooms.size != drawing.rooms.size + 1 { return none }
 
   inner_edge = Edge.between(tile, inner)

@@ -1,13 +1,40 @@
 // The state of the interface, and what the engineer can do to it. There are no ports here.
+part editing
+
+import unicode
+import ./airlock_site
+import ./airlocks
 import ./document { Document }
-import ./grid { Direction, Place, Tile }
+import ./grid { Direction, Edge, Place, Tile }
 import ./picture { Cell }
-import ./plan { Plan }
+import ./plan { Door, Plan, Purpose, Room }
+import ./plant { Flow, Grade, Opening, Pascals, outside }
 import ./review { Review }
+
+pub type Outline = new_room | extension | cut
+pub type Question = name | fixed_pressure
+
+pub type Mode = moving | outlining(corner: Tile, Outline) | asking(Question, room: Size)
+
+pub table Refusal     | message: Str {
+  needs_room          | "Move the cursor into a room first."
+  needs_wall          | "Move the cursor onto a wall first."
+  needs_door          | "Move the cursor onto a door or a hatch first."
+  off_the_sheet       | "That's the end of the sheet."
+  bad_pressure        | "Type a whole number from -100000 to 100000."
+  no_room_for_airlock | "Neither side has a tile to spare. Move the door, or enlarge a room."
+  nothing_flagged     | "Nothing is flagged."
+  nothing_to_erase    | "There's no room or door here to erase."
+  nothing_to_undo     | "There's nothing to undo."
+  nothing_to_redo     | "There's nothing to redo."
+}
 
 pub data App {
   work: Document,
   cursor: Place,
+  mode: Mode = :moving,
+  // What has been typed into a dialog.
+  typed: Text = "",
   // The cell at the top left of the drawing's part of the screen.
   origin: Cell,
   // The finding that was last jumped to.
@@ -25,15 +52,18 @@ pub fn App.new(take drawing: Plan) -> App {
 pub fn App.drawing(self) -> read Plan { @work.drawing.value }
 pub fn App.report(self) -> read Review { @work.report.value }
 
+// The cursor stops on edges too, except while it's drawing something.
 pub fn App.move(edit self, direction: Direction) {
-  next = @cursor.step(direction)
-  if next.near_tile().is_on_sheet() { @cursor = next }
+  half = @cursor.step(direction)
+  next = if @mode is :moving { half } else { half.step(direction) }
+  if not next.near_tile().is_on_sheet() { fail Refusal.off_the_sheet }
+  @cursor = next
 }
 
 // Moves the cursor to the next finding, or with a `step` of -1 to the one before.
 pub fn App.jump(edit self, step: Int) {
   count = @report().findings.size
-  if count == 0 { return @notice.add("Nothing is flagged.") }
+  if count == 0 { fail Refusal.nothing_flagged }
   from = @finding else if step > 0 { -1 } else { 0 }
   next = (from + step).floor_mod(count)
   @finding = next

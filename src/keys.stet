@@ -14,28 +14,68 @@ table direction_of(key: Key) -> Direction? {
   else   => none
 }
 
-// Returns false for an event that's left to the interface library, such as Ctrl-C.
+// Returns false for an event that's left to a dialog or the interface library, such as Ctrl-C.
 pub fn handle(edit state: App, event: Event) -> Bool {
   :key(key, mods) = event else return false
-  if mods is not :plain | :shift { return false }
+  if mods is not :plain | :shift or state.mode is :asking(_, _) { return false }
 
   state.notice.clear()
+  press(edit state, key, mods.has_shift) catch refusal { state.notice = refusal.message }
+  true
+}
+
+fn press(edit state: App, key: Key, has_shift: Bool) {
   if direction_of(key) is some(direction) {
-    for _ in 0..if mods.has_shift { steps_with_shift } else { 1 } { state.move(direction) }
-  } else {
-    command(edit state, key, mods.has_shift)
+    for _ in 0..if has_shift { steps_with_shift } else { 1 } { state.move(direction) }
+    return
   }
 
-  true
+  if key is :escape { return state.cancel() }
+  match state.mode {
+    :moving => command(edit state, key, has_shift)
+    :outlining(corner, purpose) => if key is :enter { state.finish_outline(corner, purpose) }
+    :asking(_, _) => {}
+  }
 }
 
 fn command(edit state: App, key: Key, has_shift: Bool) {
   match key {
+    :char('r') => state.start_outline(:new_room)
+    :char('e') => state.start_outline(:extension)
+    :char('c') => state.start_outline(:cut)
+    :char('n') => state.ask(:name)
+    :char('p') => state.ask(:fixed_pressure)
+    :char('g') => state.next_grade(1)
+    :char('G') => state.next_grade(-1)
+    :char('k') => state.next_purpose()
+    :char('d') => state.put_door(:door)
+    :char('h') => state.put_door(:hatch)
+    :char('f') => state.next_flow()
+    :char('a') => state.build_airlock()
+    :char('x') | :delete => state.erase()
+    :char('u') => state.undo()
+    :char('U') => state.redo()
     :tab => state.jump(if has_shift { -1 } else { 1 })
     :char('q') => ui.quit()
     else => {}
   }
 }
 
-// Returns two lines of hints: for where the cursor is, and for anywhere.
-pub fn hints(_state: App) -> [Str; 2] { ["Arrows move", "Tab next flag, q quit"] }
+// Returns two lines of hints for the keys that work now.
+pub fn hints(state: App) -> [Str; 2] {
+  match state.mode {
+    :moving => [hints_at_cursor(state), "Tab next flag, u undo, q quit"]
+    :outlining(_, _) => ["Arrows stretch the rectangle", "Enter finish, Esc cancel"]
+    :asking(_, _) => ["", "Enter accept, Esc cancel"]
+  }
+}
+
+fn hints_at_cursor(state: App) -> Str {
+  if state.door() is not none {
+    return "a build an airlock, f set the flow, d door, h hatch, x erase"
+  }
+
+  if state.wall() is not none { return "Arrows move, d door, h hatch" }
+  if state.room() is none { return "Arrows move, r new room" }
+  "r new room, g grade, k dusty/airlock, n name, p pressure, e extend, x erase"
+}

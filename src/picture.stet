@@ -202,11 +202,9 @@ fn Picture.paint_mark(edit self, finding: Finding) {
   (columns, rows) = match finding.kind {
     :chain_door(_) => (0, 0)
     :route_fault(_) => if is_upright { (0, -1) } else { (-1, 0) }
-    :needs_airlock(_) | :beyond_airlock | :chain_limit | :warning => if finding.place is :tile(_) {
-      (2, -1)
-    } else {
-      (1, 0)
-    }
+    :needs_airlock(_) | :beyond_airlock => (1, 0)
+    :chain_limit | :warning if finding.place is :tile(_) => (2, -1)
+    :chain_limit | :warning => if is_upright { (1, -1) } else { (2, 0) }
   }
 
   run = mark(finding.kind)

@@ -121,3 +121,11 @@ pub fn Plan.route_name(self, route: Size) -> Text { "Route {route + 1} ({@routes
 pub fn Plan.door_name(self, link: Link) -> Text {
   "the {link.opening} between {@rooms[link.first].name} and {@rooms[link.second].name}"
 }
+
+// Returns the first of "Room 1", "Room 2" and so on that no room has.
+pub fn Plan.unused_name(self, stem: Str) -> Text {
+  taken = Set.of(@rooms.map(room => room.name))
+  var number = 1
+  while taken.has("{stem} {number}") { number += 1 }
+  "{stem} {number}"
+}

@@ -2,10 +2,10 @@
 import extra/term_ui as ui
 import extra/tui { Frame, Run, Style }
 import ./app { App }
+import ./dialogs
 import ./grid { Edge }
 import ./keys
 import ./picture { Picture, signed }
-import ./plant { outside }
 
 const faint = Style { dim: true }
 
@@ -19,6 +19,7 @@ pub fn show(edit state: App) {
   ui.label(" {describe_cursor(state)}", style: Style { reverse: true })
   hints(state)
   ui.intercept_keys(event => keys.handle(edit state, event))
+  if state.mode is :asking(question, room) { dialogs.ask(edit state, question, room) }
 }
 
 fn sheet(edit state: App, edit frame: Frame) {
@@ -65,13 +66,8 @@ fn summary(state: App) -> Text {
 }
 
 fn describe_cursor(state: App) -> Text {
-  if state.cursor is :edge(edge) and state.drawing().is_wall(edge) {
-    return describe_wall(state, edge)
-  }
-
-  at = state.drawing().room_at(state.cursor.near_tile())
-  if at == outside { return "Outside: grade U, 0 Pa" }
-
+  if state.wall() is some(edge) { return describe_wall(state, edge) }
+  at = state.room() else return "Outside: grade U, 0 Pa"
   room = state.drawing().rooms[at]
   var text = "{room.name}: grade {room.grade.letter}"
   if room.purpose is not :ordinary { text.add(", {room.purpose}") }

@@ -1,6 +1,7 @@
 import ./desk { Desk }
 import ./example
 import ./plans { row_of }
+import ./plant
 
 test "the example fits a small terminal" {
   var user = Desk(example.tablet_factory())

@@ -1,0 +1,129 @@
+// The commands that change rooms and doors. Each acts at the cursor, or says why it can't.
+part of app
+
+fn App.change(edit self, change: fn(edit Plan)) {
+  @work.change(change)
+  @finding = none
+}
+
+pub fn App.undo(edit self) {
+  if not @work.undo() { fail Refusal.nothing_to_undo }
+  @finding = none
+}
+
+pub fn App.redo(edit self) {
+  if not @work.redo() { fail Refusal.nothing_to_redo }
+  @finding = none
+}
+
+pub fn App.wall(self) -> Edge? {
+  if @cursor is :edge(edge) and @drawing().is_wall(edge) { edge } else { none }
+}
+
+pub fn App.door(self) -> (Edge, Door)? {
+  edge = try @wall()
+  (edge, try @drawing().doors.get(edge))
+}
+
+pub fn App.room(self) -> Size? {
+  room = @drawing().room_at(@cursor.near_tile())
+  if room == outside or @wall() is not none { none } else { room }
+}
+
+pub fn App.start_outline(edit self, purpose: Outline) {
+  corner = @cursor.near_tile()
+  if not corner.is_on_sheet() { fail Refusal.off_the_sheet }
+  if purpose is :extension and @room() is none { fail Refusal.needs_room }
+  @cursor = :tile(corner)
+  @mode = :outlining(corner, purpose)
+}
+
+pub fn App.finish_outline(edit self, corner: Tile, purpose: Outline) {
+  tiles = grid.rectangle(corner, @cursor.near_tile())
+  @mode = :moving
+  match purpose {
+    :extension => @change(drawing => drawing.give_tiles(drawing.room_at(corner), tiles))
+    :cut => @change(drawing => drawing.give_tiles(outside, tiles))
+    :new_room => {
+      @change(
+        drawing => drawing.add_room(Room { name: drawing.unused_name("Room"), grade: :d }, tiles)
+      )
+      @mode = :asking(:name, @drawing().room_at(corner))
+    }
+  }
+}
+
+pub fn App.ask(edit self, question: Question) {
+  @mode = :asking(question, @room() else fail Refusal.needs_room)
+}
+
+// An empty answer keeps a name, and frees a pressure.
+pub fn App.answer(edit self, question: Question, at: Size) {
+  typed: Text = unicode.trim(@typed)
+  match question {
+    :name => if not typed.is_empty() { @change_room(at, room => room.name = typed) }
+    :fixed_pressure => {
+      fixed = if typed.to_int() is some(number) { Pascals.of(number) } else { none }
+      if fixed is none and not typed.is_empty() { fail Refusal.bad_pressure }
+      @change_room(at, room => room.fixed = fixed)
+    }
+  }
+
+  @cancel()
+}
+
+pub fn App.cancel(edit self) {
+  @mode = :moving
+  @typed.clear()
+  @notice.clear()
+}
+
+fn App.change_room(edit self, at: Size, change: fn(edit Room)) {
+  @change(drawing => drawing.change_room(at, change))
+}
+
+// Goes round the grades: to the next cleaner one, or with a `step` of -1 to the next dirtier.
+pub fn App.next_grade(edit self, step: Int) {
+  at = @room() else fail Refusal.needs_room
+  @change_room(
+    at,
+    room => room.grade = Grade.all[(Int(room.grade) + step).floor_mod(Grade.all.size)],
+  )
+}
+
+pub fn App.next_purpose(edit self) {
+  at = @room() else fail Refusal.needs_room
+  @change_room(at, room => room.purpose = Purpose.all[(Int(room.purpose) + 1) % Purpose.all.size])
+}
+
+pub fn App.put_door(edit self, opening: Opening) {
+  edge = @wall() else fail Refusal.needs_wall
+  door = @drawing().doors.get(edge) else Door {}
+  @change(drawing => drawing.put_door(edge, Door { ..door, opening }))
+}
+
+pub fn App.next_flow(edit self) {
+  (edge, door) = @door() else fail Refusal.needs_door
+  flow: Flow? = match door.flow {
+    none => :forward
+    some(:forward) => :backward
+    some(:backward) => none
+  }
+
+  @change(drawing => drawing.put_door(edge, Door { ..door, flow }))
+}
+
+pub fn App.build_airlock(edit self) {
+  (edge, _) = @door() else fail Refusal.needs_door
+  (near, far) = @drawing().rooms_beside(edge)
+  usual = airlocks.grades_between(@drawing().rooms[near].grade, @drawing().rooms[far].grade)[0]
+  grade = @report().advised_airlock(edge) else usual
+  built = airlock_site.build(@drawing(), edge, grade) else fail Refusal.no_room_for_airlock
+  @change(drawing => drawing = built)
+}
+
+pub fn App.erase(edit self) {
+  if @door() is some((edge, _)) { return @change(drawing => drawing.remove_door(edge)) }
+  at = @room() else fail Refusal.nothing_to_erase
+  @change(drawing => drawing.give_tiles(outside, drawing.tiles_by_room()[at]))
+}

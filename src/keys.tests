@@ -1,0 +1,66 @@
+import ./desk { Desk }
+import ./example
+import ./plan { Plan }
+import ./plans { row_of }
+
+test "two rooms and a door are drawn from nothing" {
+  var user = Desk(Plan())
+  expect user.press("r→\rquiet hall\r").contains("quiet hall: grade D, +10 Pa")
+  expect user.press("→→r→\r\rg").contains("Room 1: grade C, +20 Pa")
+  expect user.press("←←←d").contains("│   D +10   ◄   C +20   │")
+  expect user.press("h→k").contains("│   D +20   ▷░░░C +10░░░│")
+  expect user.press("GGGnMill\r").contains("Mill: grade A, dusty")
+}
+
+test "a room is extended, cut and erased, and each is undone" {
+  var user = Desk(row_of([:d]))
+  for (keys, tiles) in [
+    ("e←\r", 5),
+    ("→→c→\r", 3),
+    ("↓↓x", 1),
+    ("u", 3),
+    ("uu", 4),
+    ("U", 5),
+    ("r↓↓\x1b", 5),
+  ] {
+    _ = user.press(keys)
+    expect user.state.drawing().floor.size == tiles
+  }
+}
+
+test "a pressure is fixed, refused and freed" {
+  var user = Desk(row_of([:d]))
+  expect user.press("p -5\r").contains("fixed at -5 Pa")
+  expect user.press("p{each("1.5", "100001", "99999999999999999999", "x")}\r")
+    .contains("Type a whole number")
+  expect user.press("\x1b").contains("fixed at -5 Pa")
+  expect user.press("p\r").contains("R1: grade D, +10 Pa")
+}
+
+test "a flow is set each way, and then left free" {
+  var user = Desk(row_of([:d, :d]))
+  expect user.press("→→→f").contains("5 Pa into R2, set to flow into R2")
+  expect user.press("fh").contains("5 Pa into R1, set to flow into R1")
+  expect user.press("f").contains("still air")
+  expect user.press("x").contains("The wall between")
+}
+
+test "building the example's two airlocks settles it" {
+  var user = Desk(example.tablet_factory())
+  expect user.press("\t\t\t\t\ta").contains("No pressures work")
+  expect user.press("\ta").contains("Pressures work")
+}
+
+test "a key that can't act says why, and changes nothing" {
+  (key, notice) = each(
+    ("g", "into a room"),
+    ("e", "into a room"),
+    ("d", "onto a wall"),
+    ("a", "onto a door"),
+    ("x", "to erase"),
+    ("u", "to undo"),
+  )
+  var user = Desk(Plan())
+  expect user.press(key).contains(notice) and user.state.drawing() == Plan()
+  expect not user.press("→").contains(notice)
+}
