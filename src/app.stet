@@ -1,5 +1,5 @@
 // The state of the interface, and what the engineer can do to it. There are no ports here.
-part editing
+part editing, tracing
 
 import unicode
 import ./airlock_site
@@ -7,19 +7,29 @@ import ./airlocks
 import ./document { Document }
 import ./grid { Direction, Edge, Place, Tile }
 import ./picture { Cell }
-import ./plan { Door, Plan, Purpose, Room }
+import ./plan { Door, Plan, Purpose, Room, Route, Traffic }
 import ./plant { Flow, Grade, Opening, Pascals, outside }
 import ./review { Review }
+import ./routes
 
 pub type Outline = new_room | extension | cut
 pub type Question = name | fixed_pressure
 
-pub type Mode = moving | outlining(corner: Tile, Outline) | asking(Question, room: Size)
+pub type Mode =
+  | moving
+  | outlining(corner: Tile, Outline)
+  | asking(Question, room: Size)
+  | tracing(Route)
 
 pub table Refusal     | message: Str {
   needs_room          | "Move the cursor into a room first."
   needs_wall          | "Move the cursor onto a wall first."
   needs_door          | "Move the cursor onto a door or a hatch first."
+  needs_step          | "Walk at least one step first, or press Esc."
+  needs_route         | "Press v to show the route first."
+  no_routes           | "There are no routes yet. Press s or m to trace one."
+  wall_in_the_way     | "There's no door that way."
+  hatch_too_small     | "Staff can't pass through a hatch."
   off_the_sheet       | "That's the end of the sheet."
   bad_pressure        | "Type a whole number from -100000 to 100000."
   no_room_for_airlock | "Neither side has a tile to spare. Move the door, or enlarge a room."
@@ -39,6 +49,7 @@ pub data App {
   origin: Cell,
   // The finding that was last jumped to.
   finding: Size? = none,
+  shown_route: Size? = none,
   // The answer to the last key, if it needs one.
   notice: Text = "",
 }

@@ -8,12 +8,12 @@ fn App.change(edit self, change: fn(edit Plan)) {
 
 pub fn App.undo(edit self) {
   if not @work.undo() { fail Refusal.nothing_to_undo }
-  @finding = none
+  (@finding, @shown_route) = (none, none)
 }
 
 pub fn App.redo(edit self) {
   if not @work.redo() { fail Refusal.nothing_to_redo }
-  @finding = none
+  (@finding, @shown_route) = (none, none)
 }
 
 pub fn App.wall(self) -> Edge? {
@@ -31,11 +31,15 @@ pub fn App.room(self) -> Size? {
 }
 
 pub fn App.start_outline(edit self, purpose: Outline) {
-  corner = @cursor.near_tile()
-  if not corner.is_on_sheet() { fail Refusal.off_the_sheet }
   if purpose is :extension and @room() is none { fail Refusal.needs_room }
-  @cursor = :tile(corner)
-  @mode = :outlining(corner, purpose)
+  @mode = :outlining(@settle_on_tile(), purpose)
+}
+
+fn App.settle_on_tile(edit self) -> Tile {
+  tile = @cursor.near_tile()
+  if not tile.is_on_sheet() { fail Refusal.off_the_sheet }
+  @cursor = :tile(tile)
+  tile
 }
 
 pub fn App.finish_outline(edit self, corner: Tile, purpose: Outline) {

@@ -26,7 +26,14 @@ pub fn handle(edit state: App, event: Event) -> Bool {
 
 fn press(edit state: App, key: Key, has_shift: Bool) {
   if direction_of(key) is some(direction) {
-    for _ in 0..if has_shift { steps_with_shift } else { 1 } { state.move(direction) }
+    for _ in 0..if has_shift { steps_with_shift } else { 1 } {
+      if state.mode is :tracing(route) {
+        state.walk(route, direction)
+      } else {
+        state.move(direction)
+      }
+    }
+
     return
   }
 
@@ -34,6 +41,11 @@ fn press(edit state: App, key: Key, has_shift: Bool) {
   match state.mode {
     :moving => command(edit state, key, has_shift)
     :outlining(corner, purpose) => if key is :enter { state.finish_outline(corner, purpose) }
+    :tracing(route) => match key {
+      :enter => state.finish_route(route)
+      :backspace => state.step_back(route)
+      else => {}
+    }
     :asking(_, _) => {}
   }
 }
@@ -53,6 +65,10 @@ fn command(edit state: App, key: Key, has_shift: Bool) {
     :char('f') => state.next_flow()
     :char('a') => state.build_airlock()
     :char('x') | :delete => state.erase()
+    :char('s') => state.start_route(:staff)
+    :char('m') => state.start_route(:materials)
+    :char('v') => state.show_next_route()
+    :char('X') => state.erase_route()
     :char('u') => state.undo()
     :char('U') => state.redo()
     :tab => state.jump(if has_shift { -1 } else { 1 })
@@ -64,8 +80,12 @@ fn command(edit state: App, key: Key, has_shift: Bool) {
 // Returns two lines of hints for the keys that work now.
 pub fn hints(state: App) -> [Str; 2] {
   match state.mode {
-    :moving => [hints_at_cursor(state), "Tab next flag, u undo, q quit"]
+    :moving => [
+      hints_at_cursor(state),
+      "s/m staff/material route, v view routes, Tab next flag, u undo, q quit",
+    ]
     :outlining(_, _) => ["Arrows stretch the rectangle", "Enter finish, Esc cancel"]
+    :tracing(_) => ["Arrows walk the route, Backspace step back", "Enter finish, Esc cancel"]
     :asking(_, _) => ["", "Enter accept, Esc cancel"]
   }
 }

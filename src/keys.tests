@@ -64,3 +64,26 @@ test "a key that can't act says why, and changes nothing" {
   expect user.press(key).contains(notice) and user.state.drawing() == Plan()
   expect not user.press("→").contains(notice)
 }
+
+test "a skip is flagged while it's traced, and stays flagged when the route is hidden" {
+  var user = Desk(row_of([:d, :b]))
+  flagged = "│    R1     !    R2     │"
+  expect not user.press("s→").contains(flagged)
+  expect user.press("→").contains(flagged)
+  expect not user.press("\x7f").contains(flagged)
+  expect user.press("→\r").contains("Showing Route 1 (staff)")
+  hidden = user.press("v")
+  expect hidden.contains(flagged) and not hidden.contains("•")
+  expect not user.press("G").contains(flagged)
+  expect user.press("u").contains(flagged)
+  expect not user.press("vX").contains(flagged) and user.state.drawing().routes.is_empty()
+}
+
+test "walls stop a route, and hatches stop staff" {
+  var user = Desk(row_of([:d, :c]))
+  expect user.press("→→→h←s↑").contains("no door that way")
+  expect user.press("→").contains("Staff can't pass")
+  expect user.press("\x7f\r").contains("at least one step")
+  expect user.press("\x1bm→\r").contains("Showing Route 1 (materials)")
+  expect not user.press("u").contains("Showing")
+}

@@ -3,12 +3,14 @@ import extra/tui { Color, Frame, Run, Style }
 import ./grid { Edge, Place, Side, Tile }
 import ./plan { Plan, Route }
 import ./plant { Grade, Opening, outside }
-import ./review { Finding, Kind, Review }
+import ./review { Kind, Review }
+import ./routes
 
 // A tile's first column and row are its left and top edges.
 const tile_width = 6
 const tile_height = 3
 
+pub const route_color = Color.numbered(214)
 const faint = Style { dim: true }
 const air = Style { color: :cyan, bold: true }
 
@@ -91,7 +93,15 @@ pub fn Picture.new(
   }
 
   // Where two marks fall on one cell, the earlier finding matters more.
-  for finding in reverse report.findings { picture.paint_mark(finding) }
+  for finding in reverse report.findings { picture.paint_mark(finding.kind, finding.place) }
+
+  // A route that's still being traced isn't in the review yet.
+  if route is some(shown) {
+    for flag in routes.flags(drawing, shown) {
+      picture.paint_mark(:route_fault(flag.fault), :edge(flag.edge()))
+    }
+  }
+
   picture
 }
 
@@ -152,7 +162,7 @@ fn Picture.paint_route(edit self, drawing: Plan, route: Route) {
       style = floor_style(drawing, drawing.room_at(tile_under(cell)))
       @put(cell, if route.traffic is :staff { "•" } else { "▪" }, Style {
         ..style,
-        color: :numbered(214),
+        color: route_color,
       })
     }
   }
@@ -197,18 +207,18 @@ pub fn signed(pascals: Int) -> Text {
 
 // A route's flag, an airlock and a place in the chain each have their own cell at a door, so none
 // of them hides another.
-fn Picture.paint_mark(edit self, finding: Finding) {
-  is_upright = finding.place is :edge(Edge { side: :right, .. })
-  (columns, rows) = match finding.kind {
+fn Picture.paint_mark(edit self, kind: Kind, place: Place) {
+  is_upright = place is :edge(Edge { side: :right, .. })
+  (columns, rows) = match kind {
     :chain_door(_) => (0, 0)
     :route_fault(_) => if is_upright { (0, -1) } else { (-1, 0) }
     :needs_airlock(_) | :beyond_airlock => (1, 0)
-    :chain_limit | :warning if finding.place is :tile(_) => (2, -1)
+    :chain_limit | :warning if place is :tile(_) => (2, -1)
     :chain_limit | :warning => if is_upright { (1, -1) } else { (2, 0) }
   }
 
-  run = mark(finding.kind)
-  @put(center_of(finding.place).moved(columns, rows), run.text, run.style)
+  run = mark(kind)
+  @put(center_of(place).moved(columns, rows), run.text, run.style)
 }
 
 pub fn Picture.highlight_tiles(edit self, a: Tile, b: Tile) {

@@ -24,9 +24,19 @@ pub fn show(edit state: App) {
 
 fn sheet(edit state: App, edit frame: Frame) {
   state.follow_cursor(frame.columns, frame.rows)
-  var painted =
-    Picture((frame.columns, frame.rows), state.origin, state.drawing(), state.report(), none)
-  painted.highlight(state.cursor)
+  var painted = Picture(
+    (frame.columns, frame.rows),
+    state.origin,
+    state.drawing(),
+    state.report(),
+    state.route_on_screen(),
+  )
+  if state.mode is :outlining(corner, _) {
+    painted.highlight_tiles(corner, state.cursor.near_tile())
+  } else {
+    painted.highlight(state.cursor)
+  }
+
   frame.put_frame(0, 0, painted.frame)
 }
 
@@ -52,6 +62,12 @@ fn findings(state: App, width: Size) {
 
     shown = state.finding else 0
     if ui.has_changed("finding", "{shown}") { ui.scroll_to("findings", shown) }
+    if state.shown_route is some(route) {
+      ui.label("Showing {state.drawing().route_name(route)}", style: Style {
+        color: picture.route_color,
+      })
+    }
+
     ui.label("► door  ▷ hatch  ░ dusty", style: faint)
   })
 }
