@@ -26,13 +26,7 @@ pub fn handle(edit state: App, event: Event) -> Bool {
 
 fn press(edit state: App, key: Key, has_shift: Bool) {
   if direction_of(key) is some(direction) {
-    for _ in 0..if has_shift { steps_with_shift } else { 1 } {
-      if state.mode is :tracing(route) {
-        state.walk(route, direction)
-      } else {
-        state.move(direction)
-      }
-    }
+    for _ in 0..if has_shift { steps_with_shift } else { 1 } { state.walk(direction) }
 
     return
   }

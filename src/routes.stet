@@ -8,11 +8,6 @@ pub data Flag { fault: Fault, from: Tile, to: Tile }
 
 pub fn Flag.edge(self) -> Edge { Edge.between(@from, @to) }
 
-// Adds a step to a route. Turning back is a step like any other, since people leave as they came.
-pub fn extended(route: Route, to: Tile) -> Route {
-  Route { traffic: route.traffic, path: route.path + [to] }
-}
-
 // Returns what stops this traffic from crossing an edge.
 pub fn obstacle(drawing: Plan, traffic: plan.Traffic, edge: Edge) -> Fault? {
   if not drawing.is_wall(edge) { return none }

@@ -5,16 +5,17 @@ pub fn App.start_route(edit self, traffic: Traffic) {
   @mode = :tracing(Route { traffic, path: [@settle_on_tile()] })
 }
 
-// A route can't pass a wall. It can skip a grade, so that the engineer can trace what really
-// happens.
-pub fn App.walk(edit self, route: Route, direction: Direction) {
+// Moves the cursor, along with any route that's being traced. A route can't pass a wall. It can
+// skip a grade, so that the engineer can trace what really happens.
+pub fn App.walk(edit self, direction: Direction) {
+  :tracing(route) = @mode else return @move(direction)
   from = @cursor.near_tile()
   to = from.step(direction)
   obstacle = routes.obstacle(@drawing(), route.traffic, Edge.between(from, to))
   if obstacle == :no_door { fail Refusal.wall_in_the_way }
   if obstacle == :staff_through_hatch { fail Refusal.hatch_too_small }
   @move(direction)
-  @mode = :tracing(routes.extended(route, to))
+  if edit @mode is :tracing(traced) { traced.step_to(to) }
 }
 
 pub fn App.step_back(edit self, route: Route) {
