@@ -4,6 +4,7 @@ part editing, tracing
 import unicode
 import ./airlock_site
 import ./airlocks
+import ./dials { Dial }
 import ./document { Document }
 import ./grid { Direction, Edge, Place, Tile }
 import ./picture { Cell }
@@ -20,6 +21,8 @@ pub type Mode =
   | outlining(corner: Tile, Outline)
   | asking(Question, room: Size)
   | tracing(Route)
+  | adjusting(Dial)
+  | help
 
 pub table Refusal     | message: Str {
   needs_room          | "Move the cursor into a room first."
@@ -32,6 +35,7 @@ pub table Refusal     | message: Str {
   hatch_too_small     | "Staff can't pass through a hatch."
   off_the_sheet       | "That's the end of the sheet."
   bad_pressure        | "Type a whole number from -100000 to 100000."
+  out_of_range        | "That rule can't go so far."
   no_room_for_airlock | "Neither side has a tile to spare. Move the door, or enlarge a room."
   nothing_flagged     | "Nothing is flagged."
   nothing_to_erase    | "There's no room or door here to erase."

@@ -2,6 +2,7 @@
 import extra/term_ui as ui
 import extra/tui { Style }
 import ./app { App, Question }
+import ./dials { Dial }
 
 pub fn ask(edit state: App, question: Question, at: Size) {
   name = state.drawing().rooms[at].name
@@ -17,5 +18,46 @@ pub fn ask(edit state: App, question: Question, at: Size) {
 
     if not state.notice.is_empty() { ui.text(state.notice, style: Style { color: :red }) }
     if ui.is_pressed(:escape) { state.cancel() }
+  })
+}
+
+pub fn rules(state: App, chosen: Dial) {
+  ui.overlay(:top_left, width: :fixed(49), () => ui.panel("Rules", padding: (1, 0), () => {
+    for dial in Dial.all {
+      reading = dial.reading(state.drawing().rules)
+      ui.label("{dial.title}{reading.pad_start(45 - dial.title.size)}", style: Style {
+        reverse: dial == chosen,
+      })
+    }
+  }))
+}
+
+const help_text = """
+  Arrows  move over tiles and walls    Tab  go to the next flag
+  Shift   with an arrow, move faster   o    change the rules
+  u / U   undo / redo                  q    quit
+
+  r    draw a room                     d / h  put a door / hatch in a wall
+  e    extend this room                f      set which way its air flows
+  c    cut a rectangle away            a      build an airlock at a door
+  g/G  make it cleaner / dirtier       x      erase this room or door
+  k    ordinary, dusty or airlock      s / m  trace a staff / material route
+  n    name it                         v      show each route in turn
+  p    fix its pressure                X      erase the route that's shown
+
+  Grades, from dirty to clean: U D C B A. Pressures are in Pa above outside.
+
+  ► ▷  airflow at a door, a hatch      1 2 3  a chain of conflicting doors
+  ■ □  still air, or no pressures      #      a room's limit in that chain
+  ░    a dusty room                    ◆ / ✗  airlock needed / none found
+  • ▪  a staff, a material route       ! / ?  a route's fault / a warning
+  """
+
+pub fn help(edit state: App) {
+  ui.dialog("help", "Help", width: :fixed(79), () => {
+    for line in help_text.lines() { ui.label(line) }
+    for key in [tui.Key.escape, :enter, :char('?'), :char('q')] {
+      if ui.is_pressed(key) { state.cancel() }
+    }
   })
 }

@@ -131,3 +131,11 @@ pub fn App.erase(edit self) {
   at = @room() else fail Refusal.nothing_to_erase
   @change(drawing => drawing.give_tiles(outside, drawing.tiles_by_room()[at]))
 }
+
+// Up and down choose a rule, and left and right change it.
+pub fn App.adjust(edit self, dial: Dial, direction: Direction, pascals: Int) {
+  @mode = :adjusting(Dial.all[(Int(dial) + direction.dy).floor_mod(Dial.all.size)])
+  if direction.dx == 0 { return }
+  rules = dial.turned(@drawing().rules, direction.dx * pascals) else fail Refusal.out_of_range
+  @change(drawing => drawing.rules = rules)
+}

@@ -5,6 +5,7 @@ import ./app { App }
 import ./grid { Direction }
 
 const steps_with_shift = 4
+const pascals_with_shift = 5
 
 table direction_of(key: Key) -> Direction? {
   :left  => :left
@@ -17,7 +18,7 @@ table direction_of(key: Key) -> Direction? {
 // Returns false for an event that's left to a dialog or the interface library, such as Ctrl-C.
 pub fn handle(edit state: App, event: Event) -> Bool {
   :key(key, mods) = event else return false
-  if mods is not :plain | :shift or state.mode is :asking(_, _) { return false }
+  if mods is not :plain | :shift or state.mode is :asking(_, _) | :help { return false }
 
   state.notice.clear()
   press(edit state, key, mods.has_shift) catch refusal { state.notice = refusal.message }
@@ -26,6 +27,10 @@ pub fn handle(edit state: App, event: Event) -> Bool {
 
 fn press(edit state: App, key: Key, has_shift: Bool) {
   if direction_of(key) is some(direction) {
+    if state.mode is :adjusting(dial) {
+      return state.adjust(dial, direction, if has_shift { pascals_with_shift } else { 1 })
+    }
+
     for _ in 0..if has_shift { steps_with_shift } else { 1 } { state.walk(direction) }
 
     return
@@ -40,7 +45,8 @@ fn press(edit state: App, key: Key, has_shift: Bool) {
       :backspace => state.step_back(route)
       else => {}
     }
-    :asking(_, _) => {}
+    :adjusting(_) => if key is :enter | :char('o') { state.cancel() }
+    :asking(_, _) | :help => {}
   }
 }
 
@@ -63,6 +69,8 @@ fn command(edit state: App, key: Key, has_shift: Bool) {
     :char('m') => state.start_route(:materials)
     :char('v') => state.show_next_route()
     :char('X') => state.erase_route()
+    :char('o') => state.mode = :adjusting(:grade_drop)
+    :char('?') => state.mode = :help
     :char('u') => state.undo()
     :char('U') => state.redo()
     :tab => state.jump(if has_shift { -1 } else { 1 })
@@ -76,10 +84,12 @@ pub fn hints(state: App) -> [Str; 2] {
   match state.mode {
     :moving => [
       hints_at_cursor(state),
-      "s/m staff/material route, v view routes, Tab next flag, u undo, q quit",
+      "s/m staff/material route, Tab next flag, o rules, u undo, ? help, q quit",
     ]
     :outlining(_, _) => ["Arrows stretch the rectangle", "Enter finish, Esc cancel"]
     :tracing(_) => ["Arrows walk the route, Backspace step back", "Enter finish, Esc cancel"]
+    :adjusting(_) => ["↑↓ choose a rule, ←→ change it, Shift by 5 Pa", "Enter close"]
+    :help => ["", "Esc close"]
     :asking(_, _) => ["", "Enter accept, Esc cancel"]
   }
 }

@@ -2,6 +2,7 @@ import ./desk { Desk }
 import ./example
 import ./plan { Plan }
 import ./plans { row_of }
+import ./plant
 
 test "two rooms and a door are drawn from nothing" {
   var user = Desk(Plan())
@@ -86,4 +87,38 @@ test "walls stop a route, and hatches stop staff" {
   expect user.press("\x7f\r").contains("at least one step")
   expect user.press("\x1bm→\r").contains("Showing Route 1 (materials)")
   expect not user.press("u").contains("Showing")
+}
+
+test "each rule can be changed, within its range" {
+  var user = Desk(row_of([:d]))
+  expect user.press("o\x1b[1;2C").contains("R1: grade D, +15 Pa")
+  expect user.press("↓←↓←←←←←").contains("can't go so far")
+  expect not user.press("↓→↓→→↓→→→↓←↓→\r").contains("Least drop")
+  expect user.state.drawing().rules == plant.Rules {
+    grade_drop: 15,
+    dust_drop: 9,
+    set_flow_drop: 1,
+    max_across_door: 26,
+    max_across_hatch: 27,
+    highest: 63,
+    lowest: -31,
+    dusty_may_draw_dirt: false,
+  }
+}
+
+test "the help fits a small terminal, and keys don't reach the drawing behind it" {
+  var user = Desk(row_of([:d]))
+  screen = user.press("?x")
+  expect screen.contains("a route's fault") and not screen.contains("…")
+  expect user.press("q").contains("R1: grade D") and not user.session.has_quit()
+}
+
+const every_key = "←→↑↓←→↑↓←→↑↓\r\r\r\t\t\x7f\x1brecnpgGkdhfaxsmvXouU?5-"
+
+test "no run of keys panics, and undo always leads back to the start" (choices: List<u8>) {
+  var user = Desk(example.tablet_factory(), (40, 12))
+  keys = every_key.char_list()
+  for choice in choices { _ = user.press("{keys[choice % keys.size]}") }
+  while user.state.work.undo() {}
+  expect user.state.drawing() == example.tablet_factory()
 }

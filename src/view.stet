@@ -19,7 +19,12 @@ pub fn show(edit state: App) {
   ui.label(" {describe_cursor(state)}", style: Style { reverse: true })
   hints(state)
   ui.intercept_keys(event => keys.handle(edit state, event))
-  if state.mode is :asking(question, room) { dialogs.ask(edit state, question, room) }
+  match state.mode {
+    :asking(question, room) => dialogs.ask(edit state, question, room)
+    :adjusting(dial) => dialogs.rules(state, dial)
+    :help => dialogs.help(edit state)
+    :moving | :outlining(_, _) | :tracing(_) => {}
+  }
 }
 
 fn sheet(edit state: App, edit frame: Frame) {
