@@ -35,6 +35,11 @@ pub fn Edge.between(a: Tile, b: Tile) -> Edge {
   Edge { tile: Tile(min(a.x, b.x), min(a.y, b.y)), side: if a.y == b.y { :right } else { :bottom } }
 }
 
+// This includes the sheet's own left and top edges, which are named by tiles beyond it.
+pub fn Edge.is_on_sheet(self) -> Bool {
+  -reach - 1 <= @tile.x <= reach and -reach - 1 <= @tile.y <= reach
+}
+
 pub fn Edge.far_tile(self) -> Tile {
   match @side {
     :right => @tile.step(:right)

@@ -35,6 +35,34 @@ pub fn Plan.new() -> Plan {
   Plan { rooms: [Room { name: "Outside", grade: :unclassified }] }
 }
 
+pub table Flaw      | message: LogLine {
+  off_the_sheet     | "a room is off the sheet"
+  rooms_overlap     | "a tile is listed twice"
+  not_one_piece     | "a room isn't in one piece"
+  door_without_wall | "a door isn't in a wall"
+  doors_overlap     | "two doors are in one place"
+}
+
+pub Flaw is Shown {
+  fn text(self) -> LogLine { @message }
+}
+
+pub fn Plan.of_rooms(rooms: [(Room, List<Tile>)]) -> Plan {
+  var drawing = Plan()
+  for (room, tiles) in rooms {
+    for tile in tiles {
+      if not tile.is_on_sheet() { fail Flaw.off_the_sheet }
+      if drawing.floor.has(tile) { fail Flaw.rooms_overlap }
+      drawing.floor[tile] = drawing.rooms.size
+    }
+
+    if grid.pieces(tiles).size != 1 { fail Flaw.not_one_piece }
+    drawing.rooms.push(room)
+  }
+
+  drawing
+}
+
 pub fn Plan.room_at(self, tile: Tile) -> Size { @floor.get(tile) else outside }
 
 // Returns the room to the left of an edge or above it, and then the other.

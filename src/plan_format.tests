@@ -1,0 +1,25 @@
+import ./example
+import ./plans { Stroke, drawn_by }
+
+test "a plan reads back as it was" (strokes: List<Stroke>, rules: Rules, name: Text) {
+  var drawing = drawn_by(strokes)
+  drawing.add_room(Room { name, grade: :a, fixed: rules.lowest }, [Tile(-1_000_000, 1_000_000)])
+  drawing.put_door(Edge { tile: Tile(-1_000_001, 1_000_000), side: :right }, Door {})
+  (drawing.rules, drawing.routes) = (rules, example.tablet_factory().routes)
+  expect decode(encode(drawing)) == drawing
+}
+
+fn edited(from: Str, to: Str) -> Plan { decode(encode(example.tablet_factory()).replace(from, to)) }
+
+test "a plan that couldn't have been drawn is refused" {
+  huge = "{Int.max_value()}"
+  expect edited(`"tiles":[{"x":0,`, `"tiles":[{"x":-5,`) fails Flaw.not_one_piece
+  expect edited(`"tiles":[{"x":2,`, `"tiles":[{"x":1,"y":0},{"x":2,`) fails Flaw.rooms_overlap
+  expect edited(`"tiles":[{"x":0`, `"tiles":[{"x":` + huge) fails Flaw.off_the_sheet
+  expect edited(`"tile":{"x":0`, `"tile":{"x":` + each(huge, "50")) fails Flaw.door_without_wall
+  expect edited(`"tile":{"x":7,"y":1}`, `"tile":{"x":7,"y":2}`) fails Flaw.doors_overlap
+  expect edited(`"path":[{"x":0`, `"path":[{"x":` + each(huge, "1")) fails json.Error { .. }
+  expect edited(`"grade_drop":10`, `"grade_drop":` + each("0", "2.5", huge)) fails json.Error { .. }
+}
+
+expect decode(each("", "\{}", "[]", "shopping list")) fails json.Error { .. }
