@@ -6,6 +6,8 @@ import ./review { Review }
 pub type Document {
   pub readonly drawing: Frozen<Plan>,
   pub readonly report: Frozen<Review>,
+  // Counts the changes, undos and redos.
+  pub readonly revision: Int = 0,
   past: List<Frozen<Plan>> = [],
   future: List<Frozen<Plan>> = [],
 }
@@ -41,5 +43,6 @@ pub fn Document.redo(edit self) -> Bool {
 // Returns the version that was replaced.
 fn Document.switch_to(edit self, take version: Frozen<Plan>) -> Frozen<Plan> {
   @report = Frozen.of(Review.of(version.value))
+  @revision += 1
   replace(edit @drawing, version)
 }

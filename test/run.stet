@@ -25,12 +25,12 @@ fn main() {
     input_permit: exec.any_input(),
   }
 
-  :started(child) = exec.start(program, options) else panic("it didn't start")
+  :started(child) = exec.start("{program} plan.json", options) else panic("it didn't start")
   terminal = Exec.stream(child, :input) else panic("it has no terminal")
   var screen = tui.Pane.new(80, 24, 0)
   wait_for(terminal, edit screen, "Press r to draw")
-  terminal.add("\t".bytes)
-  wait_for(terminal, edit screen, "Nothing is flagged")
+  terminal.add("r\rStore\r".bytes)
+  wait_for(terminal, edit screen, "Store: grade D, +10 Pa")
   terminal.add("q".bytes)
 
   // Read to the end, since it can't end while the terminal's buffer is full.
