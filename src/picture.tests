@@ -1,7 +1,7 @@
 import extra/term_ui as ui
 import ./example
 import ./plan { Door }
-import ./plans { below, right_of, row_of }
+import ./plans { Stroke, below, drawn_by, right_of, row_of }
 
 fn painted(drawing: Plan, size: (Int, Int), route: Route? = none) -> Picture {
   Picture(size, Cell { column: 0, row: 0 }, drawing, Review.of(drawing), route)
@@ -55,4 +55,36 @@ test "a highlight covers its tiles, and may run off the screen" {
   expect ui.highlighted_text(picture.frame).words().list()
     == ["┌───────────", "│", "R1", "│", "D", "+10"]
   expect picture.frame.text() == before
+}
+
+test "every skip has its flag at its own door, and nothing hides it" (
+  strokes: List<Stroke>,
+  steps: List<grid.Direction>,
+) {
+  var drawing = drawn_by(strokes), route = Route { traffic: :materials, path: [Tile(1, 1)] }
+  var expected = Set<(Int, Int)>()
+  for step in steps {
+    from = route.path[route.path.size - 1]
+    to = from.step(step)
+    if not (0 <= to.x <= 4 and 0 <= to.y <= 4) { continue }
+    route.step_to(to)
+    edge = Edge.between(from, to)
+    if drawing.is_wall(edge) { drawing.put_door(edge, Door {}) }
+
+    pair = [from, to].map(tile => drawing.rooms[drawing.room_at(tile)].grade.letter).join("")
+    if "UUDDCCBBAABCDU".contains(pair) { continue }
+    (x, y) = (max(from.x, to.x), max(from.y, to.y))
+    expected.add(if from.y == to.y { (6 * x, 3 * y + 1) } else { (6 * x + 2, 3 * y) })
+  }
+
+  drawing.routes.push(route)
+  screen = painted(drawing, (31, 16)).frame.text()
+  var flagged = Set<(Int, Int)>()
+  for row, line in screen.lines() {
+    for column, symbol in line.char_list() {
+      if symbol == '!' { flagged.add((column, row)) }
+    }
+  }
+
+  expect flagged == expected
 }

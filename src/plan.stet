@@ -18,7 +18,9 @@ pub data Route { traffic: Traffic, path: List<Tile> }
     "a route has to move one tile at a time"
 
 // Turning back is a step like any other, since people leave as they came.
-pub fn Route.step_to(edit self, tile: Tile) { @path.push(tile) }
+pub fn Route.step_to(edit self, tile: Tile) {
+  @path.push(tile)  // allow(slow-guard): it runs once for each key
+}
 
 // Rooms are known by their position, which can change whenever tiles do. The first is the outside,
 // which has every tile that's not in `floor`. Each other room is one piece, and each door is in a

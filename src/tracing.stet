@@ -2,6 +2,7 @@
 part of app
 
 pub fn App.start_route(edit self, traffic: Traffic) {
+  // allow(slow-guard): the path has one tile
   @mode = :tracing(Route { traffic, path: [@settle_on_tile()] })
 }
 

@@ -1,0 +1,52 @@
+#!/usr/bin/env python3
+# Opens a plant of 400 rooms with many conflicts in the built program, changes it, kills the
+# program, and checks that the change was saved. An argument sets the number of rooms on a side.
+import fcntl, json, os, pty, random, select, struct, subprocess, sys, termios, time
+
+side = int(sys.argv[1]) if len(sys.argv) > 1 else 20
+dice = random.Random(1)
+rooms, doors = [], []
+for y in range(0, 2 * side, 2):
+    for x in range(0, 2 * side, 2):
+        room = {
+            "name": f"Room{len(rooms)}",
+            "grade": dice.choice(["unclassified", "d", "c", "b"]),
+            "purpose": "dusty" if dice.random() < 0.2 else "ordinary",
+        }
+        tiles = [{"x": x + dx, "y": y + dy} for dy in (0, 1) for dx in (0, 1)]
+        rooms.append({"room": room, "tiles": tiles})
+        doors += [{"edge": {"tile": tiles[3], "side": s}, "door": {}} for s in ("right", "bottom")]
+route = {"traffic": "staff", "path": [{"x": x, "y": 1} for x in range(2 * side)]}
+with open("large.json", "w") as file:
+    json.dump({"rules": {}, "rooms": rooms, "doors": doors, "routes": [route]}, file)
+
+terminal, child_end = pty.openpty()
+fcntl.ioctl(terminal, termios.TIOCSWINSZ, struct.pack("HHHH", 50, 160, 0, 0))
+program = subprocess.Popen(
+    [os.environ["PROGRAM"], "large.json"],
+    stdin=child_end, stdout=child_end, start_new_session=True, env={**os.environ, "TERM": "xterm"},
+)
+
+
+def wait_until(what, is_done):
+    start, output = time.monotonic(), b""
+    while not is_done(output):
+        assert program.poll() is None and time.monotonic() - start < 60, f"never {what}"
+        if select.select([terminal], [], [], 0.02)[0]:
+            output += os.read(terminal, 1 << 16)
+    print(f"{what} in {time.monotonic() - start:.2f} s")
+
+
+def saved_room_count():
+    with open("large.json") as file:
+        return len(json.load(file)["rooms"])
+
+
+try:
+    wait_until("opened", lambda output: b"No pressures work" in output)
+    os.write(terminal, b"x")
+    wait_until("erased", lambda output: b"Outside: grade" in output)
+    wait_until("saved", lambda _: saved_room_count() == len(rooms) - 1)
+finally:
+    program.kill()
+    program.wait()
