@@ -13,3 +13,17 @@
 4. A route that skips a grade is always flagged, at the door where it happens.
 5. If I build the airlocks that I'm shown, the conflict is gone, and none of them could have been left out.
 6. My drawing is never lost without a word, and a file that isn't my plan is never overwritten.
+
+## Other rules
+- The drop toward a dirtier room is the same however many grades apart the rooms are. Between rooms of one grade none is required, unless one is dusty or a flow is set.
+- A flow that's set by hand adds to the other rules, and never overrides them.
+- A fixed pressure replaces the rules' range for that room.
+- A room's usual pressure is one grade drop for each grade above U, less the dust drop if it's dusty. It goes lower only as far as it must, and then higher only as far as it must.
+- One chain is highlighted at a time, but airlocks are shown for all conflicts. While there's any conflict, no pressures or airflow are shown.
+- An airlock follows the same rules as any room that isn't dusty, and its grade counts for routes. One that doesn't have exactly two doors or hatches gets a warning.
+- The advised airlocks may not be the fewest. Where none is found to help, the door is marked to be removed, and rule 5 counts on that.
+- Building an airlock takes one tile from either side of the door. It's refused if that would take a whole room, cut one in two, or take another door.
+- A route can't be traced through a wall, or for staff through a hatch. If a later change puts one in its way, it's flagged there.
+- A new room is grade D, and covers whatever was there. A room that's cut in two becomes two rooms, a door goes when its wall does, and any tile with no room is outside.
+- If something else changes the file, or it can't be written, the screen says "Not saved". If that's still so at the end, the plan is printed, and the exit code is 1.
+- Pressures are within 100,000 Pa of the outside, and the sheet reaches a million tiles each way.
