@@ -47,7 +47,7 @@ For any list of rooms and doors, and any rules, if the program gives an answer:
 Advice about airlocks, and doors to remove, is given only after the solver has found pressures for the plant with all of it followed.
 
 ## What's only tested
-- Turning the drawing into that list of rooms and doors, and putting the chain, arrows and flags in the right places on the screen.
+- Turning the drawing into that list of rooms and doors, finding which room a route is in, and putting the chain, arrows and flags in the right places on the screen.
 - That the solver finishes, and which pressures it prefers. It's compared with trying every set of pressures on small plants.
 - That each advised airlock is needed, and that the one `a` builds works like the one advised.
 - The keys, loading and saving, including a failing disk and two runs that save at once.

@@ -126,15 +126,9 @@ fn ease(site: Plant, edit remedies: List<Remedy>) {
 
   var has_eased = true
   while has_eased {
-    invariant remedies.size == site.links.size and settles(site, remedies)
-
     has_eased = false
     for at in 0..site.links.size {
-      invariant remedies.size == site.links.size and settles(site, remedies)
-
       for milder in milder_than(site, at, remedies[at]) {
-        invariant remedies.size == site.links.size and settles(site, remedies)
-
         trial = changed(remedies, at, milder)
         if settles(site, trial) {
           (remedies, has_eased) = (trial, true)

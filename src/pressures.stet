@@ -76,10 +76,6 @@ fn all_demands(site: Plant) -> List<Demand> {
   }
 
   for space in 0..site.spaces.size {
-    invariant every demand: Demand {
-      demands.has(demand) == is_within(demand, site.links.size, space)
-    }
-
     demands.push(:at_least(space))
     demands.push(:at_most(space))
   }

@@ -53,7 +53,7 @@ fn find_loop(gaps: [Gap], levels: [Int], raised_by: [Size?], broken: Size) -> Li
   top = gaps[broken].high
   var chain: List<Size> = [broken], reached = gaps[broken].low
   while reached != top {
-    invariant reached < levels.size and every at in chain { at < gaps.size }
+    // Any levels that keep the chain so far have its ends further apart than these do.
     invariant every other: List<Int> {
       if keeps_chosen(gaps, chain, other) {
         top < other.size
@@ -78,14 +78,10 @@ pub fn raise(gaps: [Gap], start: [Int]) -> Solution {
 
   var levels = copy start, raised_by = List<Size?>.filled(start.size, none)
   loop {
-    invariant levels.size == start.size and explains(raised_by, gaps, levels)
-
     var is_settled = true
     for at, gap in gaps {
-      invariant levels.size == start.size and explains(raised_by, gaps, levels)
-      invariant if is_settled {
-        every done in 0..at { is_kept(gaps[done], levels) }
-      }
+      // This is what lets `find_loop` trust the trail that it follows.
+      invariant explains(raised_by, gaps, levels)
 
       needed = levels[gap.low] + gap.size
       if levels[gap.high] >= needed { continue }
