@@ -52,6 +52,19 @@ test "building the example's two airlocks settles it" {
   expect user.press("\ta").contains("Pressures work")
 }
 
+test "an airlock gets the advised grade, or the usual one where none is advised" {
+  (fixed, airlock) = each(("55", "Airlock 1: grade D"), ("", "Airlock 1: grade C"))
+  var user = Desk(row_of([:d, :c]))
+  screen = user.press("p{fixed}\r→→→a←")
+  expect screen.contains(airlock) and screen.contains("Pressures work")
+}
+
+test "an airlock that doesn't fit is refused" {
+  var user = Desk(Plan())
+  expect user.press("r\r\r→→r\r\r←da").contains("Neither side has a tile to spare")
+  expect user.state.drawing().rooms.size == 3 and user.state.drawing().doors.size == 1
+}
+
 test "a key that can't act says why, and changes nothing" {
   (key, notice) = each(
     ("g", "into a room"),
