@@ -22,6 +22,7 @@
 - One chain is highlighted at a time, but airlocks are shown for all conflicts. While there's any conflict, no pressures or airflow are shown.
 - An airlock follows the same rules as any room that isn't dusty, and its grade counts for routes. One that doesn't have exactly two doors or hatches gets a warning.
 - The advised airlocks may not be the fewest. Where none is found to help, the door is marked to be removed, and rule 5 counts on that.
+- Advice stays as it is while I follow it or redraw, for as long as it's enough and each part is needed. It's worked out afresh when a rule or a room's settings change, and when the file is opened.
 - Building an airlock takes one tile from either side of the door. It's refused if that would take a whole room, cut one in two, or take another door.
 - A route can't be traced through a wall, or for staff through a hatch. If a later change puts one in its way, it's flagged there.
 - A new room is grade D, and covers whatever was there. A room that's cut in two becomes two rooms, a door goes when its wall does, and any tile with no room is outside.

@@ -140,11 +140,16 @@ fn ease(site: Plant, edit remedies: List<Remedy>) {
 }
 
 // Returns a remedy for each link. Together they leave no conflict, and each is needed, though
-// another set might be smaller.
-pub fn advise(site: Plant) -> List<Remedy> {
+// another set might be smaller. It starts from the `standing` advice if that's enough.
+pub fn advise(site: Plant, standing: [Remedy] = []) -> List<Remedy> {
   claim result.size == site.links.size and settles(site, result)
 
-  var remedies = List.filled(site.links.size, Remedy.leave)
+  var remedies = if standing.size == site.links.size and settles(site, standing) {
+    copy standing
+  } else {
+    List.filled(site.links.size, Remedy.leave)
+  }
+
   while pressures.find_conflict(apply(site, remedies)) is some(chain) {
     (at, remedy) = next_remedy(site, remedies, original_links(remedies, chain))
     remedies[at] = remedy

@@ -41,6 +41,13 @@ fn can_be_assigned(site: Plant, remedies: [Remedy]) -> Bool {
   pressures.assign(apply(site, remedies)) is :assigned(_)
 }
 
+test "standing advice is kept only as far as it's needed, and only if it's enough" {
+  site = plant_of([dusty(:d), dusty(:c)], [door(0, 1), door(1, 2)])
+  expect advise(site) == [:leave, :airlock(:c)]
+  expect advise(site, [:airlock(:d), :airlock(:d)]) == [:leave, :airlock(:d)]
+  expect advise(site, [:airlock(:d), :leave]) == advise(site)
+}
+
 test "the remedies settle the plant, and each is needed" (sketch: Sketch) {
   site = sketch.plant()
   remedies = advise(site)

@@ -1,6 +1,10 @@
 // A plan together with its review, and the versions to undo and redo.
+import ./airlocks { Remedy }
 import ./plan { Plan }
 import ./review { Review }
+
+// A drawing, and the advice that it took over from the one before.
+data Version { drawing: Frozen<Plan>, standing: Frozen<List<Remedy>> }
 
 // These are frozen because the interface copies its state for each key.
 pub type Document {
@@ -8,11 +12,12 @@ pub type Document {
   pub readonly report: Frozen<Review>,
   // Counts the changes, undos and redos.
   pub readonly revision: Int = 0,
-  past: List<Frozen<Plan>> = [],
-  future: List<Frozen<Plan>> = [],
+  standing: Frozen<List<Remedy>> = Frozen.of([]),
+  past: List<Version> = [],
+  future: List<Version> = [],
 }
   // The pressures on the screen are never those of an earlier drawing.
-  claim @report.value == Review.of(@drawing.value)
+  claim @report.value == Review.of(@drawing.value, @standing.value)
 
 pub fn Document.new(take drawing: Plan) -> Document {
   Document { report: Frozen.of(Review.of(drawing)), drawing: Frozen.of(drawing) }
@@ -22,8 +27,9 @@ pub fn Document.change(edit self, change: fn(edit Plan)) {
   var next = copy @drawing.value
   change(edit next)
   if next == @drawing.value { return }
+  standing = Frozen.of(@report.standing_advice(@drawing.value, next))
   @future.clear()
-  @past.push(@switch_to(Frozen.of(next)))
+  @past.push(@switch_to(Version { drawing: Frozen.of(next), standing }))
 }
 
 // Returns false if there's nothing to undo.
@@ -41,8 +47,10 @@ pub fn Document.redo(edit self) -> Bool {
 }
 
 // Returns the version that was replaced.
-fn Document.switch_to(edit self, take version: Frozen<Plan>) -> Frozen<Plan> {
-  @report = Frozen.of(Review.of(version.value))
+fn Document.switch_to(edit self, version: Version) -> Version {
+  replaced = Version { drawing: @drawing, standing: @standing }
+  (@drawing, @standing) = (version.drawing, version.standing)
+  @report = Frozen.of(Review.of(@drawing.value, @standing.value))
   @revision += 1
-  replace(edit @drawing, version)
+  replaced
 }

@@ -1,5 +1,5 @@
 // Everything that the program has to say about a plan: its pressures, and what's wrong with it.
-import ./airlocks
+import ./airlocks { Remedy }
 import ./grid { Edge, Place }
 import ./plan { Plan }
 import ./plant { Grade, Plant }
@@ -21,7 +21,8 @@ pub type Verdict = assigned(List<Int>) | impossible(shortfall: Int)
 
 pub data Review { verdict: Verdict, findings: List<Finding> }
 
-pub fn Review.of(drawing: Plan) -> Review {
+// `standing` is the advice to keep if it still helps, from `standing_advice`.
+pub fn Review.of(drawing: Plan, standing: [Remedy] = []) -> Review {
   claim if result.verdict is :assigned(levels) { pressures.works(drawing.plant(), levels) }
   claim if result.verdict is :impossible(_) {
     every levels: List<Int> { not pressures.works(drawing.plant(), levels) }
@@ -33,7 +34,9 @@ pub fn Review.of(drawing: Plan) -> Review {
     :assigned(levels) => Review { verdict: :assigned(levels), findings: others }
     :conflict(chain) => Review {
       verdict: :impossible(chain.sum(demand => pressures.gap_of(site, demand).size)),
-      findings: chain_findings(drawing, site, chain) + remedy_findings(drawing, site) + others,
+      findings: chain_findings(drawing, site, chain)
+        + remedy_findings(drawing, site, standing)
+        + others,
     }
   }
 }
@@ -51,6 +54,24 @@ pub fn Review.advised_airlock(self, edge: Edge) -> Grade? {
   }
 
   none
+}
+
+// Returns what's left of this review's advice about `before`, for each door of `after`. Airlocks
+// are built one at a time, and fresh advice after each could make a waste of those already built.
+// None is left if a rule or a room's settings have changed.
+pub fn Review.standing_advice(self, before: Plan, after: Plan) -> List<Remedy> {
+  if @verdict is :assigned(_) or after.rules != before.rules { return [] }
+  if not after.plant().spaces.starts_with(before.plant().spaces) { return [] }
+
+  var advice = Map<Edge, Remedy>()
+  for finding in @findings {
+    :edge(edge) = finding.place else continue
+    if after.rooms_beside(edge) != before.rooms_beside(edge) { continue }
+    if finding.kind is :needs_airlock(grade) { advice[edge] = :airlock(grade) }
+    if finding.kind is :beyond_airlock { advice[edge] = :shut }
+  }
+
+  after.doors.map((edge, _) => advice.get(edge) else :leave)
 }
 
 fn place_of_room(drawing: Plan, room: Size) -> Place { :tile(drawing.tiles_by_room()[room][0]) }
@@ -100,10 +121,10 @@ fn chain_findings(drawing: Plan, site: Plant, chain: [Demand]) -> List<Finding> 
   })
 }
 
-fn remedy_findings(drawing: Plan, site: Plant) -> List<Finding> {
+fn remedy_findings(drawing: Plan, site: Plant, standing: [Remedy]) -> List<Finding> {
   edges = drawing.doors.keys()
   var findings = List<Finding>()
-  for at, remedy in airlocks.advise(site) {
+  for at, remedy in airlocks.advise(site, standing) {
     door = drawing.door_name(site.links[at])
     (kind, text) = match remedy {
       :leave => continue
