@@ -26,5 +26,5 @@
 - Building an airlock takes one tile from either side of the door. It's refused if that would take a whole room, cut one in two, or take another door.
 - A route can't be traced through a wall, or for staff through a hatch. If a later change puts one in its way, it's flagged there.
 - A new room is grade D, and covers whatever was there. A room that's cut in two becomes two rooms, a door goes when its wall does, and any tile with no room is outside.
-- If something else changes the file, or it can't be written, the screen says "Not saved". If that's still so at the end, the plan is printed, and the exit code is 1.
+- If a save finds that something else has changed the file, or that it can't be written, the screen says "Not saved". A plan that I've changed is saved once more at the end. If that fails, the plan is printed, and the exit code is 1.
 - Pressures are within 100,000 Pa of the outside, and the sheet reaches a million tiles each way.

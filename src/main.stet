@@ -69,7 +69,7 @@ fn edit_plan(path: Path, edit state: State) -> u8 {
 }
 
 fn save_and_exit(path: Path, edit state: State, code: u8) -> u8 {
-  state.file.save(path, state.app.work) catch e {
+  state.file.save_at_end(path, state.app.work) catch e {
     Console.print(plan_format.encode(state.app.drawing()))
     return io.report(1, "doorplan: can't save the plan, so it's printed above: {e}")
   }

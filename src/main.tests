@@ -1,6 +1,7 @@
 // These tests run the real main on a fake terminal. Time is simulated, so waiting takes no time.
 import sockets { FakeSignals }
 import system { FakeDisk, FakeEnv, FakeLog, FakeStdin, FakeStdout }
+import tasks
 import unix { FakeTerminal }
 
 with Env = FakeEnv { vars: Map(), arguments: ["plan.json"] },
@@ -46,6 +47,41 @@ test "a plan that can't be saved is reported, and printed at the end" {
   Stdin.after(2s, "q")
   expect main() == 1
   expect Stdout.out.contains("Not saved") and Stdout.out.contains(`"name":"Store"`)
+}
+
+// Runs main, while something else changes the file two seconds in. None removes it.
+fn run_with_meddling(contents: Str?) -> u8 {
+  codes = tasks.map([true, false], is_main => {
+    if is_main { return main() }
+    _ = tasks.sleep(2s)
+    if contents is some(text) { io.save("plan.json", text) } else { io.remove("plan.json") }
+    0
+  })
+
+  codes[0]
+}
+
+test "if the file is replaced, before the last change or after it, the plan is printed" {
+  run_as_written()
+  Stdin.after(each(1s, 3s), "r\rStore\r")
+  Stdin.after(4s, "q")
+  expect run_with_meddling("shopping list") == 1 and Fs.files["plan.json"] == "shopping list"
+  expect Stdout.out.contains(`"name":"Store"`)
+  expect Log.lines.any(line => line.contains("something else has changed the file"))
+}
+
+test "if the file is removed after the last change, it's saved again" {
+  run_as_written()
+  Stdin.after(1s, "r\rStore\r")
+  Stdin.after(4s, "q")
+  expect run_with_meddling(none) == 0 and saved_rooms() == ["Outside", "Store"]
+}
+
+test "a run that only looks at a plan doesn't mind what happens to the file" {
+  run_as_written()
+  Fs.files["plan.json"] = plan_format.encode(Plan()).into_bytes()
+  Stdin.after(4s, "q")
+  expect run_with_meddling("shopping list") == 0 and Fs.files["plan.json"] == "shopping list"
 }
 
 test "a file that isn't a plan is left alone" {

@@ -47,3 +47,10 @@ pub fn PlanFile.save(edit self, path: Path, work: Document) {
 
   self = PlanFile { known: [next], saved_revision: work.revision }
 }
+
+// Something else may have replaced or removed the file since the last save. So before a changed
+// drawing is let go of, it's saved once more.
+pub fn PlanFile.save_at_end(edit self, path: Path, work: Document) {
+  if work.revision != 0 { @saved_revision = none }
+  @save(path, work)
+}
