@@ -1,6 +1,7 @@
 import ./desk { Desk }
 import ./example
 import ./plan { Plan }
+import ./plan_format
 import ./plans { row_of }
 import ./plant
 
@@ -128,10 +129,13 @@ test "the help fits a small terminal, and keys don't reach the drawing behind it
 
 const every_key = "←→↑↓←→↑↓←→↑↓\r\r\r\t\t\x7f\x1brecnpgGkdhfaxsmvXouU?5-"
 
-test "no run of keys panics, and undo always leads back to the start" (choices: List<u8>) {
+test "no run of keys panics, its plan can be read back, and undo leads to the start" (
+  choices: List<u8>,
+) {
   var user = Desk(example.tablet_factory(), (40, 12))
   keys = every_key.char_list()
   for choice in choices { _ = user.press("{keys[choice % keys.size]}") }
+  expect plan_format.decode(plan_format.encode(user.state.drawing())) == user.state.drawing()
   while user.state.work.undo() {}
   expect user.state.drawing() == example.tablet_factory()
 }

@@ -84,6 +84,22 @@ test "a run that only looks at a plan doesn't mind what happens to the file" {
   expect run_with_meddling("shopping list") == 0 and Fs.files["plan.json"] == "shopping list"
 }
 
+test "a save that failed is tried again, with no key pressed" {
+  run_as_written()
+  room = replace(edit Fs.free_bytes, 0)
+  Stdin.after(1s, "r\rStore\r")
+  Stdin.after(4s, "q")
+  _ = tasks.map([true, false], is_main => {
+    if is_main { return main() }
+    _ = tasks.sleep(2s)
+    expect saved_rooms().is_empty() and Stdout.out.contains("Not saved")
+    Fs.free_bytes = room
+    _ = tasks.sleep(1s)
+    expect saved_rooms() == ["Outside", "Store"]
+    0
+  })
+}
+
 test "a file that isn't a plan is left alone" {
   Fs.files["plan.json"] = copy "[1, 2]".bytes
   Stdin.after(1s, "q")
