@@ -1,7 +1,9 @@
 import extra/term_ui as ui
 import ./example
+import ./factories { factory }
 import ./plan { Door }
 import ./plans { Stroke, below, drawn_by, right_of, row_of }
+import ./plant { Flow }
 
 fn painted(drawing: Plan, size: (Int, Int), route: Route? = none) -> Picture {
   Picture(size, Cell { column: 0, row: 0 }, drawing, Review.of(drawing), route)
@@ -87,4 +89,111 @@ test "every skip has its flag at its own door, and nothing hides it" (
   }
 
   expect flagged == expected
+}
+
+// The tests below read a whole factory off the screen, as the engineer does, without its review.
+data Screen { rows: List<List<Char>> }
+
+// The sheet is scrolled by an amount that isn't a whole tile.
+const margin = 4
+
+fn Screen.of(drawing: Plan) -> Screen {
+  origin = Cell { column: -margin, row: -margin }
+  frame = Picture((100, 54), origin, drawing, Review.of(drawing), none).frame
+  Screen { rows: frame.text().lines().map(line => line.char_list()) }
+}
+
+fn Screen.at(self, column: Int, row: Int) -> Char {
+  @rows.get(row + margin)?.get(column + margin) else ' '
+}
+
+fn Screen.count(self, symbols: Str) -> Int {
+  @rows.sum(row => row.count(symbol => symbols.contains("{symbol}")))
+}
+
+// Returns the symbols before a door, on it and to its right.
+fn Screen.at_door(self, edge: Edge) -> [Char; 3] {
+  (x, y) = (6 * edge.tile.x, 3 * edge.tile.y)
+  match edge.side {
+    :right => [@at(x + 6, y + 1), @at(x + 6, y + 2), @at(x + 7, y + 2)]
+    :bottom => [@at(x + 2, y + 3), @at(x + 3, y + 3), @at(x + 4, y + 3)]
+  }
+}
+
+// A factory's rooms are five tiles wide, and have their pressure under their name.
+fn Screen.pressure_at(self, drawing: Plan, tile: Tile) -> Int {
+  if drawing.room_at(tile) == outside { return 0 }
+  label = List.filled_by(29, at => "{@at(tile.x / 5 * 30 + 1 + at, tile.y / 5 * 15 + 2)}").join("")
+  label.replace("░", " ").words().last()?.to_int() else panic("no pressure in {label}")
+}
+
+test "the pressures on the screen meet the rules, and each arrow points down them" (seed: u64) {
+  drawing = factory(seed)
+  if Review.of(drawing).verdict is :impossible(_) {
+    expect Screen.of(drawing).count("►◄▼▲▷◁▽△") == 0
+    return
+  }
+
+  (screen, rules) = (Screen.of(drawing), drawing.rules)
+  expect screen.count("#◆✗") == 0
+  for edge, door in drawing.doors {
+    (near, far) = (edge.tile, edge.far_tile())
+    drop = screen.pressure_at(drawing, near) - screen.pressure_at(drawing, far)
+    arrows = if drop > 0 { "►▼▷▽" } else if drop < 0 { "◄▲◁△" } else { "■□" }
+    expect arrows.contains("{screen.at_door(edge)[1]}")
+    expect drop.abs() <= if door.opening is :door { 25 } else { rules.max_across_hatch }
+    for (from, to, flow, fall) in [
+      (near, far, Flow.forward, drop),
+      (far, near, Flow.backward, -drop),
+    ] {
+      (source, target) = (drawing.rooms[drawing.room_at(from)], drawing.rooms[drawing.room_at(to)])
+      if door.flow == flow { expect fall >= 5 }
+      if target.purpose is :dusty { expect fall >= 10 }
+      if Int(source.grade) > Int(target.grade) and source.purpose is not :dusty {
+        expect fall >= 10
+      }
+    }
+  }
+}
+
+test "the numbered doors conflict by themselves, and the marked advice ends it" (seed: u64) {
+  drawing = factory(seed)
+  screen = Screen.of(drawing)
+  var numbered = copy drawing, advised = copy drawing
+  for edge, _ in drawing.doors {
+    [_, symbol, advice] = screen.at_door(edge)
+    if symbol is not '1'..='9' | '+' { numbered.remove_door(edge) }
+    if advice is '◆' | '✗' { advised.remove_door(edge) }
+  }
+
+  report = Review.of(drawing)
+  expect (Review.of(numbered).verdict is :impossible(_)) == (report.verdict is :impossible(_))
+  expect Review.of(advised).verdict is :assigned(_)
+  expect screen.count("#") == report.findings.count(finding => finding.kind is :chain_limit)
+  for edge, _ in drawing.doors {
+    expect (screen.at_door(edge)[2] == '◆') == (report.advised_airlock(edge) is not none)
+  }
+}
+
+test "every route has its skips flagged, however many routes there are" (seed: u64) {
+  drawing = factory(seed)
+  screen = Screen.of(drawing)
+  for route in drawing.routes {
+    for at in 1..route.path.size {
+      (from, to) = (route.path[at - 1], route.path[at])
+      pair = [from, to].map(tile => drawing.rooms[drawing.room_at(tile)].grade.letter).join("")
+      if not "UUDDCCBBAABCDU".contains(pair) {
+        expect screen.at_door(Edge.between(from, to))[0] == '!'
+      }
+    }
+  }
+}
+
+test "a chain of many doors is marked to its end" {
+  var drawing = row_of(List.filled(12, Grade.d))
+  for edge in drawing.doors.keys() { drawing.put_door(edge, Door { flow: :forward }) }
+  drawing.change_room(12, room => room.fixed = 6)
+  lines = painted(drawing, (145, 7)).frame.text().lines().map(line => line.char_list())
+  expect List.filled_by(11, at => "{lines[2][12 * at + 12]}").join("") == "123456789++"
+  expect lines[1][5] == '#' and lines[1][137] == '#'
 }
