@@ -41,6 +41,8 @@ pub fn Edge.is_on_sheet(self) -> Bool {
 }
 
 pub fn Edge.far_tile(self) -> Tile {
+  claim result.x == @tile.x + Int(@side is :right) and result.y == @tile.y + Int(@side is :bottom)
+
   match @side {
     :right => @tile.step(:right)
     :bottom => @tile.step(:down)
@@ -80,6 +82,10 @@ pub fn rectangle(a: Tile, b: Tile) -> List<Tile> {
 
 // Splits tiles into the groups that are joined edge to edge, largest first, each in reading order.
 pub fn pieces(tiles: [Tile]) -> List<List<Tile>> {
+  claim every piece in result {
+    every tile in piece { tiles.has(tile) }
+  }
+
   var unvisited = Set.of(tiles), found = List<List<Tile>>()
   for seed in tiles {
     var piece = List<Tile>(), waiting: List<Tile> = [seed]

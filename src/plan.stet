@@ -32,6 +32,13 @@ pub type Plan {
   pub routes: List<Route> = [],
   pub rules: Rules = Rules {},
 }
+  claim @rooms.size > outside and is_open_air(@rooms[outside])
+  claim every tile, room in @floor { tile.is_on_sheet() and room < @rooms.size }
+  claim every edge, _ in @doors { edge.is_on_sheet() }
+
+spec fn is_open_air(room: Room) -> Bool {
+  room.grade is :unclassified and room.purpose is :ordinary and room.fixed is none
+}
 
 pub fn Plan.new() -> Plan {
   Plan { rooms: [Room { name: "Outside", grade: :unclassified }] }
@@ -78,6 +85,11 @@ pub fn Plan.is_wall(self, edge: Edge) -> Bool {
 }
 
 pub fn Plan.tiles_by_room(self) -> List<List<Tile>> {
+  claim result.size == @rooms.size
+  claim every room, tiles in result {
+    every tile in tiles { @floor.get(tile) == room }
+  }
+
   var tiles = List.filled(@rooms.size, List<Tile>())
   for tile, room in @floor { tiles[room].push(tile) }
   tiles
@@ -137,6 +149,23 @@ fn Plan.link_at(self, edge: Edge, door: Door) -> Link {
 
 // The plant's spaces are in the order of `rooms`, and its links in the order of `doors`.
 pub fn Plan.plant(self) -> Plant {
+  claim result.rules == @rules
+  claim result.spaces.size == @rooms.size and every at, room in @rooms {
+    space = result.spaces[at]
+    space.grade == room.grade
+      and space.is_dusty == (room.purpose is :dusty)
+      and space.fixed == room.fixed
+  }
+
+  // Each door has a link, from the room to its left or above it, so forward means the same in both.
+  claim result.links.size == @doors.size and every at, edge in @doors.keys() {
+    link = result.links[at]
+    link.first == @room_at(edge.tile)
+      and link.second == @room_at(edge.far_tile())
+      and link.opening == @doors[edge].opening
+      and link.flow == @doors[edge].flow
+  }
+
   Plant {
     spaces: @rooms.map(room => Space {
       grade: room.grade,

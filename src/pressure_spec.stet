@@ -32,7 +32,7 @@ spec fn belongs(site: Plant, demand: Demand) -> Bool {
   is_within(demand, site.links.size, site.spaces.size)
 }
 
-spec fn meets(site: Plant, demand: Demand, levels: [Int]) -> Bool {
+pub spec fn meets(site: Plant, demand: Demand, levels: [Int]) -> Bool {
   if levels.size != site.spaces.size or not belongs(site, demand) { return false }
   match demand {
     :drop(at, flow) => {

@@ -1,8 +1,10 @@
 // Everything that the program has to say about a plan: its pressures, and what's wrong with it.
+part review_spec
+
 import ./airlocks { Remedy }
-import ./grid { Edge, Place }
+import ./grid { Edge, Place, Tile }
 import ./plan { Plan }
-import ./plant { Grade, Plant }
+import ./plant { Flow, Grade, Plant }
 import ./pressures { Demand }
 import ./routes
 

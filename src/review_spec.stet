@@ -1,0 +1,36 @@
+// What a review has to say, in terms of the drawing and the marks that the engineer sees.
+part of review
+
+// The way that a door's flow has to be set, for air to go from one tile to the next.
+spec fn heading(from: Tile, to: Tile) -> Flow {
+  if to.x > from.x or to.y > from.y { :forward } else { :backward }
+}
+
+// Step through any door of the drawing, either way. Pressures that work for its plant, as a
+// review's do, meet each rule between the rooms on the door's two sides.
+pub proof fn each_door_is_safe(drawing: Plan, levels: [Int], from: Tile, to: Tile) {
+  require from.touches(to) and drawing.doors.has(Edge.between(from, to))
+  require pressures.works(drawing.plant(), levels)
+
+  spec door = drawing.doors[Edge.between(from, to)]
+  spec source = drawing.rooms[drawing.room_at(from)]
+  spec target = drawing.rooms[drawing.room_at(to)]
+  spec drop = levels[drawing.room_at(from)] - levels[drawing.room_at(to)]
+  spec rules = drawing.rules
+  spec is_excused = source.purpose is :dusty and rules.dusty_may_draw_dirt
+  claim if Int(source.grade) > Int(target.grade) and not is_excused { drop >= rules.grade_drop }
+  claim if target.purpose is :dusty { drop >= rules.dust_drop }
+  claim if door.flow == heading(from, to) { drop >= rules.set_flow_drop }
+  claim drop <= if door.opening is :door { rules.max_across_door } else { rules.max_across_hatch }
+
+  // No powder gets out and no dirt gets in, even where the air is still.
+  claim if drop >= 0 {
+    source.purpose is not :dusty
+      and (Int(source.grade) >= Int(target.grade) or target.purpose is :dusty)
+  }
+
+  if drawing.doors.keys().find(Edge.between(from, to)) is some(at) {
+    prove pressures.meets(drawing.plant(), :drop(at, :forward), levels)
+    prove pressures.meets(drawing.plant(), :drop(at, :backward), levels)
+  }
+}
