@@ -27,6 +27,13 @@ pub type Side = right | bottom
 // An edge is named by the tile to its left or above it, so it has only one name.
 pub data Edge { tile: Tile, side: Side }
 
+// The two tiles are the ones on the edge's two sides, in either order.
+pub spec fn Edge.separates(self, a: Tile, b: Tile) -> Bool {
+  (dx, dy) = (Int(@side is :right), Int(@side is :bottom))
+  (a == @tile and b.x == a.x + dx and b.y == a.y + dy)
+    or (b == @tile and a.x == b.x + dx and a.y == b.y + dy)
+}
+
 pub fn Edge.between(a: Tile, b: Tile) -> Edge {
   require a.touches(b)
   claim (result.tile == a and result.far_tile() == b)

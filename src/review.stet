@@ -3,7 +3,7 @@ part review_spec
 
 import ./airlocks { Remedy }
 import ./grid { Edge, Place, Tile }
-import ./plan { Plan }
+import ./plan { Plan, Route }
 import ./plant { Flow, Grade, Plant }
 import ./pressures { Demand }
 import ./routes
@@ -29,6 +29,9 @@ pub fn Review.of(drawing: Plan, standing: [Remedy] = []) -> Review {
   claim if result.verdict is :impossible(_) {
     every levels: List<Int> { not pressures.works(drawing.plant(), levels) }
   }
+
+  claim every route in drawing.routes { flags_skips_of(result.findings, drawing, route) }
+  claim every finding in result.findings { is_no_false_skip(finding, drawing) }
 
   site = drawing.plant()
   others = route_findings(drawing) + dirt_warnings(drawing, site) + airlock_warnings(drawing, site)
@@ -143,6 +146,11 @@ fn remedy_findings(drawing: Plan, site: Plant, standing: [Remedy]) -> List<Findi
 }
 
 fn route_findings(drawing: Plan) -> List<Finding> {
+  claim every route in drawing.routes { flags_skips_of(result, drawing, route) }
+  claim every finding in result {
+    finding.kind is :route_fault(_) and is_no_false_skip(finding, drawing)
+  }
+
   var findings = List<Finding>()
   for at, route in drawing.routes {
     for flag in routes.flags(drawing, route) {
@@ -165,6 +173,8 @@ fn route_findings(drawing: Plan) -> List<Finding> {
 
 // The exception for dusty rooms lets dirt in, so the engineer is told wherever it's used.
 fn dirt_warnings(drawing: Plan, site: Plant) -> List<Finding> {
+  claim every finding in result { finding.kind is :warning }
+
   if not site.rules.dusty_may_draw_dirt { return [] }
   edges = drawing.doors.keys()
   var findings = List<Finding>()
@@ -182,6 +192,8 @@ fn dirt_warnings(drawing: Plan, site: Plant) -> List<Finding> {
 }
 
 fn airlock_warnings(drawing: Plan, site: Plant) -> List<Finding> {
+  claim every finding in result { finding.kind is :warning }
+
   var findings = List<Finding>()
   for at, room in drawing.rooms {
     if room.purpose is not :airlock { continue }

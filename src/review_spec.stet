@@ -1,6 +1,30 @@
 // What a review has to say, in terms of the drawing and the marks that the engineer sees.
 part of review
 
+spec fn flags_skip(finding: Finding, from: Tile, to: Tile) -> Bool {
+  finding.kind is :route_fault(:skips_grade)
+    and finding.place is :edge(edge)
+    and edge.separates(from, to)
+}
+
+spec fn flags_skips_of(findings: [Finding], drawing: Plan, route: Route) -> Bool {
+  every at in 1..route.path.size {
+    (from, to) = (route.path[at - 1], route.path[at])
+    not routes.is_skip(drawing, from, to)
+      or any finding in findings { flags_skip(finding, from, to) }
+  }
+}
+
+// A flag for a skip is at a door where some route does skip a grade.
+spec fn is_no_false_skip(finding: Finding, drawing: Plan) -> Bool {
+  finding.kind is not :route_fault(:skips_grade) or any route in drawing.routes {
+    any at in 1..route.path.size {
+      (from, to) = (route.path[at - 1], route.path[at])
+      routes.is_skip(drawing, from, to) and flags_skip(finding, from, to)
+    }
+  }
+}
+
 // The way that a door's flow has to be set, for air to go from one tile to the next.
 spec fn heading(from: Tile, to: Tile) -> Flow {
   if to.x > from.x or to.y > from.y { :forward } else { :backward }

@@ -16,11 +16,7 @@ pub fn obstacle(drawing: Plan, traffic: plan.Traffic, edge: Edge) -> Fault? {
 }
 
 // Some grade lies between those of the two tiles.
-spec fn is_skip(drawing: Plan, from: Tile, to: Tile) -> Bool {
-  if drawing.room_at(from) >= drawing.rooms.size or drawing.room_at(to) >= drawing.rooms.size {
-    return false
-  }
-
+pub spec fn is_skip(drawing: Plan, from: Tile, to: Tile) -> Bool {
   before = Int(drawing.rooms[drawing.room_at(from)].grade)
   after = Int(drawing.rooms[drawing.room_at(to)].grade)
   before + 1 < after or after + 1 < before
@@ -38,6 +34,12 @@ pub fn flags(drawing: Plan, route: Route) -> List<Flag> {
   // Nothing else is called a skip.
   claim every flag in result {
     if flag.fault is :skips_grade { is_skip(drawing, flag.from, flag.to) }
+  }
+
+  claim every flag in result {
+    any at in 1..route.path.size {
+      flag.from == route.path[at - 1] and flag.to == route.path[at]
+    }
   }
 
   var found = List<Flag>()
