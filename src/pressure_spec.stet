@@ -28,7 +28,7 @@ spec fn is_within(demand: Demand, link_count: Int, space_count: Int) -> Bool {
   }
 }
 
-spec fn belongs(site: Plant, demand: Demand) -> Bool {
+pub spec fn belongs(site: Plant, demand: Demand) -> Bool {
   is_within(demand, site.links.size, site.spaces.size)
 }
 

@@ -30,6 +30,12 @@ pub fn Review.of(drawing: Plan, standing: [Remedy] = []) -> Review {
     every levels: List<Int> { not pressures.works(drawing.plant(), levels) }
   }
 
+  claim if result.verdict is :impossible(_) {
+    highlights_a_conflict(result.findings, drawing, drawing.plant())
+  } else {
+    every finding in result.findings { not is_about_a_conflict(finding.kind) }
+  }
+
   claim every route in drawing.routes { flags_skips_of(result.findings, drawing, route) }
   claim every finding in result.findings { is_no_false_skip(finding, drawing) }
 
@@ -105,6 +111,12 @@ fn explain(drawing: Plan, site: Plant, demand: Demand) -> Text {
 // A chain is a loop, so it can start anywhere. It reads best if it ends with the limit that the
 // drops run into.
 fn chain_findings(drawing: Plan, site: Plant, chain: [Demand]) -> List<Finding> {
+  claim every demand in chain {
+    any finding in result { highlights(finding, drawing, demand) }
+  }
+
+  claim every finding in result { finding.kind is :chain_door(_) | :chain_limit }
+
   last = chain.find_min_by(demand => pressures.gap_of(site, demand).size)
     else panic("a conflict has a demand")
   edges = drawing.doors.keys()

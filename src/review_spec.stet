@@ -1,6 +1,32 @@
 // What a review has to say, in terms of the drawing and the marks that the engineer sees.
 part of review
 
+spec fn highlights(finding: Finding, drawing: Plan, demand: Demand) -> Bool {
+  match demand {
+    :drop(link, _) => finding.kind is :chain_door(_)
+      and finding.place is :edge(edge)
+      and drawing.doors.keys().get(link) == edge
+    :at_least(room) | :at_most(room) => finding.kind is :chain_limit
+      and finding.place is :tile(tile)
+      and drawing.floor.get(tile) == room
+  }
+}
+
+// Whatever the pressures, they break a rule at a highlighted door, or a highlighted room's limit.
+spec fn highlights_a_conflict(findings: [Finding], drawing: Plan, site: Plant) -> Bool {
+  every levels: List<Int> {
+    any demand: Demand {
+      pressures.belongs(site, demand)
+        and not pressures.meets(site, demand, levels)
+        and any finding in findings { highlights(finding, drawing, demand) }
+    }
+  }
+}
+
+spec fn is_about_a_conflict(kind: Kind) -> Bool {
+  kind is :chain_door(_) | :chain_limit | :needs_airlock(_) | :beyond_airlock
+}
+
 spec fn flags_skip(finding: Finding, from: Tile, to: Tile) -> Bool {
   finding.kind is :route_fault(:skips_grade)
     and finding.place is :edge(edge)
