@@ -2,8 +2,10 @@
 //
 // An airlock is an ordinary room that isn't dusty, and follows the ordinary rules. It helps because
 // it can be above both its neighbors, below both, or share a large drop between its two doors.
+part airlock_spec
+
 import ./plant { Grade, Link, Plant, Space }
-import ./pressures
+import ./pressures { can_work }
 
 // `shut` is for a link where no airlock was found to help.
 pub type Remedy = leave | airlock(Grade) | shut
@@ -22,6 +24,13 @@ pub fn grades_between(first: Grade, second: Grade) -> List<Grade> {
 // on the door by which the air leaves the airlock.
 pub fn apply(site: Plant, remedies: [Remedy]) -> Plant {
   require remedies.size == site.links.size
+  claim result.rules == site.rules and site.spaces.is_prefix_of(result.spaces)
+  claim result.spaces.size == site.spaces.size + airlock_count(remedies)
+  claim result.links.size == link_count(remedies)
+  claim every at, link in site.links {
+    lock = site.spaces.size + airlock_count(remedies[..at])
+    is_followed(result, link, remedies[at], link_count(remedies[..at]), lock)
+  }
 
   var spaces = copy site.spaces, links = List<Link>()
   for at, link in site.links {
@@ -50,6 +59,8 @@ pub fn apply(site: Plant, remedies: [Remedy]) -> Plant {
 }
 
 fn settles(site: Plant, remedies: [Remedy]) -> Bool {
+  claim result == can_work(apply(site, remedies))
+
   pressures.find_conflict(apply(site, remedies)) is none
 }
 
@@ -123,6 +134,9 @@ fn milder_than(site: Plant, at: Size, remedy: Remedy) -> List<Remedy> {
 fn ease(site: Plant, edit remedies: List<Remedy>) {
   proved require remedies.size == site.links.size and settles(site, remedies)
   claim remedies.size == site.links.size and settles(site, remedies)
+  claim every at, remedy in remedies {
+    if remedy is not :leave { not settles(site, remedies.with_item_at(at, :leave)) }
+  }
 
   var has_eased = true
   while has_eased {
@@ -142,7 +156,10 @@ fn ease(site: Plant, edit remedies: List<Remedy>) {
 // Returns a remedy for each link. Together they leave no conflict, and each is needed, though
 // another set might be smaller. It starts from the `standing` advice if that's enough.
 pub fn advise(site: Plant, standing: [Remedy] = []) -> List<Remedy> {
-  claim result.size == site.links.size and settles(site, result)
+  claim result.size == site.links.size and settles(site, result) and can_work(apply(site, result))
+  claim every at, remedy in result {
+    if remedy is not :leave { not settles(site, result.with_item_at(at, :leave)) }
+  }
 
   var remedies = if standing.size == site.links.size and settles(site, standing) {
     copy standing

@@ -59,6 +59,10 @@ pub spec fn works(site: Plant, levels: [Int]) -> Bool {
   }
 }
 
+pub spec fn can_work(site: Plant) -> Bool {
+  any levels: List<Int> { works(site, levels) }
+}
+
 // The chain's demands are the plant's own, and they conflict even with all the others left out.
 pub spec fn can_never_be_met(site: Plant, chain: [Demand]) -> Bool {
   (every demand in chain { belongs(site, demand) })

@@ -98,6 +98,8 @@ fn solve_from(site: Plant, start: [Int]) -> Outcome {
 
 // Returns the conflict, if there is one, without choosing good pressures.
 pub fn find_conflict(site: Plant) -> List<Demand>? {
+  claim (result is none) == can_work(site)
+
   :conflict(chain) = solve_from(site, List.filled(site.spaces.size, 0)) else return none
   chain
 }

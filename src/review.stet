@@ -36,6 +36,10 @@ pub fn Review.of(drawing: Plan, standing: [Remedy] = []) -> Review {
     every finding in result.findings { not is_about_a_conflict(finding.kind) }
   }
 
+  claim if result.verdict is :impossible(_) {
+    shows_advice(result.findings, drawing.doors.keys(), airlocks.advise(drawing.plant(), standing))
+  }
+
   claim every route in drawing.routes { flags_skips_of(result.findings, drawing, route) }
   claim every finding in result.findings { is_no_false_skip(finding, drawing) }
 
@@ -139,6 +143,10 @@ fn chain_findings(drawing: Plan, site: Plant, chain: [Demand]) -> List<Finding> 
 }
 
 fn remedy_findings(drawing: Plan, site: Plant, standing: [Remedy]) -> List<Finding> {
+  proved require site.links.size == drawing.doors.size
+  claim shows_advice(result, drawing.doors.keys(), airlocks.advise(site, standing))
+  claim every finding in result { finding.kind is :needs_airlock(_) | :beyond_airlock }
+
   edges = drawing.doors.keys()
   var findings = List<Finding>()
   for at, remedy in airlocks.advise(site, standing) {

@@ -23,6 +23,26 @@ spec fn highlights_a_conflict(findings: [Finding], drawing: Plan, site: Plant) -
   }
 }
 
+spec fn shows_remedy(finding: Finding, edge: Edge, remedy: Remedy) -> Bool {
+  finding.place == :edge(edge) and match remedy {
+    :leave => false
+    :airlock(grade) => finding.kind == :needs_airlock(grade)
+    :shut => finding.kind is :beyond_airlock
+  }
+}
+
+// Each door that has a remedy is marked with it, and there's no other advice.
+spec fn shows_advice(findings: [Finding], edges: [Edge], remedies: [Remedy]) -> Bool {
+  remedies.size == edges.size
+    and (every at, remedy in remedies {
+      remedy is :leave or any finding in findings { shows_remedy(finding, edges[at], remedy) }
+    })
+    and every finding in findings {
+      finding.kind is not :needs_airlock(_) | :beyond_airlock
+        or any at, remedy in remedies { shows_remedy(finding, edges[at], remedy) }
+    }
+}
+
 spec fn is_about_a_conflict(kind: Kind) -> Bool {
   kind is :chain_door(_) | :chain_limit | :needs_airlock(_) | :beyond_airlock
 }
