@@ -18,8 +18,8 @@ fn build_on(drawing: Plan, edge: Edge, grade: plant.Grade, tile: Tile, inner: Ti
   }
 
   var built = copy drawing
-  built.add_room(Room { name: drawing.unused_name("Airlock"), grade, purpose: :airlock }, [tile])
-  if built.rooms.size != drawing.rooms.size + 1 { return none }
+  airlock = Room { name: drawing.unused_name("Airlock"), grade, purpose: :airlock }
+  if not built.split_off(airlock, tile) { return none }
 
   inner_edge = Edge.between(tile, inner)
   if door.flow is some(flow) and flow != flow_out_of(tile, edge) {

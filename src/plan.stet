@@ -101,6 +101,19 @@ pub fn Plan.add_room(edit self, take room: Room, tiles: [Tile]) {
   @give_tiles(@rooms.size - 1, tiles)
 }
 
+// Makes a new last room of one tile, and keeps the others' positions. Returns false, and changes
+// nothing, if that would take a whole room or cut one in two.
+pub fn Plan.split_off(edit self, take room: Room, tile: Tile) -> Bool {
+  require tile.is_on_sheet()
+
+  owner = @room_at(tile)
+  rest = @tiles_by_room()[owner].filter(other => other != tile)
+  if owner != outside and grid.pieces(rest).size != 1 { return false }
+  @floor[tile] = @rooms.size
+  @rooms.push(room)
+  true
+}
+
 // Moves tiles into a room. Giving them to the outside erases them.
 pub fn Plan.give_tiles(edit self, room: Size, tiles: [Tile]) {
   require room < @rooms.size and tiles.all(tile => tile.is_on_sheet())

@@ -1,4 +1,4 @@
-import ./plans { Stroke, below, drawn_by, right_of, row_of }
+import ./plans { Near, Stroke, below, drawn_by, right_of, row_of }
 
 fn names(drawing: Plan) -> List<Text> { drawing.rooms.map(room => room.name) }
 
@@ -27,6 +27,22 @@ test "a room that's cut in two becomes two rooms" {
   drawing.add_room(Room { name: "Lock", grade: :d }, [Tile(1, 0)])
   expect names(drawing) == ["Outside", "Hall", "Hall (2)", "Lock"]
   expect drawing.room_at(Tile(0, 0)) == 2 and drawing.rooms[2].grade == :c
+}
+
+test "a tile is split off only if its room stays whole, just as if it were drawn over" (
+  strokes: List<Stroke>,
+  x: Near,
+  y: Near,
+) {
+  before = drawn_by(strokes)
+  room = Room { name: "New", grade: :c }
+  var split = copy before, drawn = copy before
+  drawn.add_room(room, [Tile(x, y)])
+  if drawn.rooms.size == before.rooms.size + 1 {
+    expect split.split_off(room, Tile(x, y)) and split == drawn
+  } else {
+    expect not split.split_off(room, Tile(x, y)) and split == before
+  }
 }
 
 test "a door stays as long as its wall does" {
