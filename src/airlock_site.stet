@@ -1,4 +1,6 @@
 // Finds a place for an airlock on the drawing.
+part airlock_site_spec
+
 import ./grid { Edge, Tile }
 import ./plan { Door, Plan, Room }
 import ./plant { Flow }
@@ -11,6 +13,13 @@ fn flow_out_of(tile: Tile, edge: Edge) -> Flow {
 // Makes an airlock of `tile`, which is beside the door, with a second door to `inner`. Returns none
 // if that would cut the room in two, or take another door from it.
 fn build_on(drawing: Plan, edge: Edge, grade: plant.Grade, tile: Tile, inner: Tile) -> Plan? {
+  proved require tile == edge.tile or tile == edge.far_tile()
+  proved require tile.touches(inner)
+  claim if result is some(built) { has_new_airlock(drawing, built, grade, tile) }
+  claim if result is some(built) {
+    has_two_doors(drawing, built, edge, tile, Edge.between(tile, inner))
+  }
+
   door = try drawing.doors.get(edge)
   door_count = tile.neighbors().count(next => drawing.doors.has(Edge.between(tile, next)))
   if door_count > 1 or not tile.is_on_sheet() or drawing.room_at(inner) != drawing.room_at(tile) {
@@ -39,6 +48,8 @@ fn route_flag_count(drawing: Plan) -> Int {
 // Returns the plan with an airlock of one tile at this door, or none if neither side has room. It
 // goes where it troubles the routes least, and then where its doors face each other.
 pub fn build(drawing: Plan, edge: Edge, grade: plant.Grade) -> Plan? {
+  claim if result is some(built) { is_built(drawing, built, edge, grade) }
+
   var choices = List<(Plan, Bool)>()
   for (tile, across) in [(edge.tile, edge.far_tile()), (edge.far_tile(), edge.tile)] {
     for inner in tile.neighbors() {

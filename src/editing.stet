@@ -118,6 +118,13 @@ pub fn App.next_flow(edit self) {
 }
 
 pub fn App.build_airlock(edit self) {
+  // Where an airlock is advised, that's the one that's built.
+  claim if succeeds
+      and old @cursor is :edge(edge)
+      and (old @work).report.advised_airlock(edge) is some(grade) {
+    airlock_site.is_built((old @work).drawing.value, @work.drawing.value, edge, grade)
+  }
+
   (edge, _) = @door() else fail Refusal.needs_door
   (near, far) = @drawing().rooms_beside(edge)
   usual = airlocks.grades_between(@drawing().rooms[near].grade, @drawing().rooms[far].grade)[0]

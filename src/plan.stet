@@ -34,7 +34,10 @@ pub type Plan {
 }
   claim @rooms.size > outside and is_open_air(@rooms[outside])
   claim every tile, room in @floor { tile.is_on_sheet() and room < @rooms.size }
-  claim every edge, _ in @doors { edge.is_on_sheet() }
+  claim every edge, _ in @doors {
+    edge.is_on_sheet()
+      and (@floor.get(edge.tile) else outside) != (@floor.get(edge.far_tile()) else outside)
+  }
 
 spec fn is_open_air(room: Room) -> Bool {
   room.grade is :unclassified and room.purpose is :ordinary and room.fixed is none
@@ -84,14 +87,16 @@ pub fn Plan.is_wall(self, edge: Edge) -> Bool {
   near != far
 }
 
-pub fn Plan.tiles_by_room(self) -> List<List<Tile>> {
-  claim result.size == @rooms.size
+pub fn Plan.tiles_by_room(self) -> List<List<Tile>> { tiles_of_each(@rooms.size, @floor) }
+
+fn tiles_of_each(room_count: Size, floor: Map<Tile, Size>) -> List<List<Tile>> {
+  claim result.size == room_count
   claim every room, tiles in result {
-    every tile in tiles { @floor.get(tile) == room }
+    every tile in tiles { floor.get(tile) == room }
   }
 
-  var tiles = List.filled(@rooms.size, List<Tile>())
-  for tile, room in @floor { tiles[room].push(tile) }
+  var tiles = List.filled(room_count, List<Tile>())
+  for tile, room in floor { tiles[room].push(tile) }
   tiles
 }
 
@@ -114,21 +119,26 @@ pub fn Plan.split_off(edit self, take room: Room, tile: Tile) -> Bool {
   true
 }
 
-// Moves tiles into a room. Giving them to the outside erases them.
+// Moves tiles into a room. Giving them to the outside erases them. A door goes when its wall does.
 pub fn Plan.give_tiles(edit self, room: Size, tiles: [Tile]) {
   require room < @rooms.size and tiles.all(tile => tile.is_on_sheet())
 
   for tile in tiles { @floor[tile] = room }
-  @tidy()
+  (rooms, floor) = tidied(@rooms, @floor)
+  @doors.retain((edge, _) => floor.get(edge.tile) != floor.get(edge.far_tile()))
+  (@rooms, @floor) = (rooms, floor)
 }
 
 // A room that has been cut in two becomes two rooms, since the halves no longer share their air.
-// Rooms with no tiles go, and so do doors with no wall.
-fn Plan.tidy(edit self) {
-  var rooms: List<Room> = [@rooms[outside]], floor = Map<Tile, Size>()
-  for at, tiles in @tiles_by_room() {
+// Rooms with no tiles go.
+fn tidied(old_rooms: [Room], old_floor: Map<Tile, Size>) -> (List<Room>, Map<Tile, Size>) {
+  claim result.0.size > outside and result.0[outside] == old_rooms[outside]
+  claim every tile, room in result.1 { old_floor.has(tile) and outside < room < result.0.size }
+
+  var rooms: List<Room> = [old_rooms[outside]], floor = Map<Tile, Size>()
+  for at, tiles in tiles_of_each(old_rooms.size, old_floor) {
     if at == outside { continue }
-    room = @rooms[at]
+    room = old_rooms[at]
     for number, piece in grid.pieces(tiles) {
       for tile in piece { floor[tile] = rooms.size }
       rooms.push(
@@ -137,8 +147,7 @@ fn Plan.tidy(edit self) {
     }
   }
 
-  @doors.retain((edge, _) => floor.get(edge.tile) != floor.get(edge.far_tile()))
-  (@rooms, @floor) = (rooms, floor)
+  (rooms, floor)
 }
 
 pub fn Plan.change_room(edit self, room: Size, change: fn(edit Room)) {

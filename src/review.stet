@@ -64,6 +64,14 @@ pub fn Review.drop_across(self, drawing: Plan, edge: Edge) -> Int? {
 }
 
 pub fn Review.advised_airlock(self, edge: Edge) -> Grade? {
+  claim if result is some(grade) {
+    any finding in @findings { shows_remedy(finding, edge, :airlock(grade)) }
+  } else {
+    every finding in @findings {
+      finding.kind is not :needs_airlock(_) or finding.place != :edge(edge)
+    }
+  }
+
   for finding in @findings {
     if finding.kind is :needs_airlock(grade) and finding.place == :edge(edge) { return grade }
   }
