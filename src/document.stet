@@ -18,6 +18,11 @@ pub type Document {
 }
   // The pressures on the screen are never those of an earlier drawing.
   claim @report.value == Review.of(@drawing.value, @standing.value)
+  // Saving goes by the revision, so no change may slip past it.
+  claim every method {
+    identical(@drawing, old @drawing) or @revision > old @revision
+  }
+  claim every method { @revision >= old @revision }
 
 pub fn Document.new(take drawing: Plan) -> Document {
   Document { report: Frozen.of(Review.of(drawing)), drawing: Frozen.of(drawing) }

@@ -23,6 +23,9 @@ data Options {
 
 Options is cli.Cli { file as "FILE" }
 
+// Only `save` writes, and it checks what it's about to replace.
+claim never uses files except [files.read, PlanFile.save]
+
 // How long the program has to finish after a signal such as SIGTERM.
 const time_to_stop = 5s
 const save_interval = 300ms
@@ -57,6 +60,8 @@ fn run_on_screen(path: Path, edit state: State) -> ui.Ending {
 }
 
 fn edit_plan(path: Path, edit state: State) -> u8 {
+  claim state.app.work.revision == 0 or save_and_exit called
+
   ending = run_on_screen(path, edit state) catch e {
     code = io.report(1, "doorplan: can't use the terminal: {e}")
     return if state.app.work.revision == 0 { code } else { save_and_exit(path, edit state, code) }
@@ -69,6 +74,10 @@ fn edit_plan(path: Path, edit state: State) -> u8 {
 }
 
 fn save_and_exit(path: Path, edit state: State, code: u8) -> u8 {
+  claim PlanFile.save_at_end returned _
+    or (result == 1
+      and any Console.print(text) returned _ { text == plan_format.encode(state.app.drawing()) })
+
   state.file.save_at_end(path, state.app.work) catch e {
     Console.print(plan_format.encode(state.app.drawing()))
     return io.report(1, "doorplan: can't save the plan, so it's printed above: {e}")
