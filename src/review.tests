@@ -41,6 +41,16 @@ test "a chain can run from a fixed pressure to a limit" {
   ]
 }
 
+test "a chain can run from a limit to a fixed pressure" {
+  var drawing = row_of([:d, :c])
+  drawing.change_room(2, room => room.fixed = -25)
+  expect texts(drawing)[..3].sorted() == [
+    "R1 can't go below -30 Pa.",
+    "R2 is fixed at -25 Pa.",
+    "R2 must be 10 Pa above R1 to keep dirt out.",
+  ]
+}
+
 test "a flow that's set against the grades is a conflict" {
   var drawing = row_of([:d, :c])
   drawing.put_door(right_of(1, 0), Door { flow: :forward })
