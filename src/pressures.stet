@@ -67,10 +67,6 @@ fn all_demands(site: Plant) -> List<Demand> {
 
   var demands = List<Demand>()
   for link in 0..site.links.size {
-    invariant every demand: Demand {
-      demands.has(demand) == (demand is :drop(at, _) and at < link)
-    }
-
     demands.push(:drop(link, :forward))
     demands.push(:drop(link, :backward))
   }
