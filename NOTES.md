@@ -4,6 +4,7 @@
 - **May a dusty room draw air from a dirtier one?** SPEC.md makes a dusty room the exception to "clean toward dirty", but also says to keep dirt out. By default the exception wins, and the door gets a warning. A switch in the rules makes it a conflict, which an airlock settles.
 - **May two dusty rooms share a door?** Taken as no. Each has to hold its own powder in, so that's a conflict.
 - **Which grades are there?** Taken as U (unclassified), D, C, B and A, from dirtiest to cleanest. The outside is U.
+- **Should advice outlast the run?** Taken as no, since it isn't saved. If I build only some of the airlocks and then reopen the file, the rest may be advised differently, and one that I've built may turn out needless.
 - **Is it a skip on the way out, too?** Taken as yes. A route from B to D is flagged, like one from D to B.
 
 ## Rules that must always hold

@@ -36,18 +36,35 @@ In the example, doors 1 to 3 each need 10 Pa, and hatch 4 won't open against mor
 | erase, undo, quit | `x`, `u`, `q` |
 
 ## What's proved
-For any list of rooms and doors, and any rules, if the program gives an answer:
-- Assigned pressures are whole numbers that meet the required difference at every door and hatch, and keep within its maximum. The outside is at 0, and each room is at its fixed pressure, or else within the rules' range.
-- At those pressures no air leaves a dusty room, and none flows into a cleaner room unless that one is dusty.
-- If it says that no pressures work, none do. The solver's chain of doors and room limits is impossible even by itself.
-- Every step of a route that skips a grade is flagged, and no other step is called a skip.
-- The pressures and flags are those of the current drawing, after any change, undo or redo.
+These hold for any drawing and any rules, if the program gives an answer.
 
-## What's checked at run time
-Advice about airlocks, and doors to remove, is given only after the solver has found pressures for the plant with all of it followed.
+**Pressures**
+- They're whole numbers that meet the required difference at every door and hatch of the drawing, between the rooms on its two sides, and keep within its maximum. A flow that you set goes the way that you set it. The outside is at 0, and each room is at its fixed pressure, or else within the rules' range.
+- No air leaves a dusty room, and none flows into a cleaner room unless that one is dusty.
+
+**Conflicts**
+- If it says that no pressures work, none do. The doors and room limits in the chain that it reports are impossible even by themselves.
+- If pressures work, it reports no chain and gives no advice.
+
+**Airlocks**
+- With all of the advice followed, some pressures work. With any one part left out, none do. Here an airlock is a room of the advised grade, with a door to each side. The proof rests on the search running the solver on its own advice, so this is checked on every call.
+- Each part of that advice is reported at its own door, and no other advice is.
+- If `a` builds an airlock where one is advised, it has the advised grade. It takes one tile beside the door, gets a second door of the same kind, keeps a flow that you set, and changes no other door or room.
+
+**Routes**
+- Every step of every route that skips a grade is flagged, at the edge that it crosses. A skip is flagged nowhere else.
+
+**The drawing and its file**
+- The pressures and findings are those of the current drawing, after any change, undo or redo. Each door is always in a wall.
+- Only one function writes a file. It agrees to replace one only if that holds what this run read as a plan, or tried to save. The library can still miss a change that another program makes in the instant before the new file takes its place.
+- When the screen closes after a change, the last save succeeds, or else the plan is printed and the exit code is 1.
+
+The proofs stop at the list of pressures and findings, before the screen, and at the call that saves, before the disk.
 
 ## What's only tested
-- Turning the drawing into that list of rooms and doors, finding which room a route is in, and putting the chain, arrows and flags in the right places on the screen.
-- That the solver finishes, and which pressures it prefers. It's compared with trying every set of pressures on small plants.
-- That each advised airlock is needed, and that the one `a` builds works like the one advised.
-- The keys, loading and saving, including a failing disk and two runs that save at once.
+- Painting the pressures, arrows, chain, advice and flags in the right places, and their words. Tests read generated factories back off the screen.
+- That the solver and the search for airlocks finish without a panic, and which pressures are preferred. The solver is compared with trying every set of pressures on small plants.
+- That building the advised airlocks one at a time, in any order, leaves the rest of the advice as it was and ends the conflict, and that `a` finds a place where there is one.
+- That a chain is a loop with no door to spare, the warnings, and the flags for a route that meets a wall or a hatch.
+- The keys, undo, and that each room stays in one piece.
+- That what's saved reads back as the same plan, and that it's saved as you go. Tests cover a failing disk, a kill, a power loss, and two runs that save at once.
