@@ -59,12 +59,12 @@ These hold for any drawing and any rules, if the program gives an answer.
 - Only one function writes a file. It agrees to replace one only if that holds what this run read as a plan, or tried to save. The library can still miss a change that another program makes in the instant before the new file takes its place.
 - When the screen closes after a change, the last save succeeds, or else the plan is printed and the exit code is 1.
 
-The proofs stop at the list of pressures and findings, before the screen, and at the call that saves, before the disk.
+The proofs stop at the list of pressures and findings, before the screen, and at the call that saves, before the disk. They share with the code the one line that looks up a tile's room.
 
 ## What's only tested
 - Painting the pressures, arrows, chain, advice and flags in the right places, and their words. Tests read generated factories back off the screen.
 - That the solver and the search for airlocks finish without a panic, and which pressures are preferred. The solver is compared with trying every set of pressures on small plants.
 - That building the advised airlocks one at a time, in any order, leaves the rest of the advice as it was and ends the conflict, and that `a` finds a place where there is one.
-- That a chain is a loop with no door to spare, the warnings, and the flags for a route that meets a wall or a hatch.
+- That a chain is a loop that passes each room only once, the warnings, and the flags for a route that meets a wall or a hatch.
 - The keys, undo, and that each room stays in one piece.
 - That what's saved reads back as the same plan, and that it's saved as you go. Tests cover a failing disk, a kill, a power loss, and two runs that save at once.

@@ -60,7 +60,7 @@ fn run_on_screen(path: Path, edit state: State) -> ui.Ending {
 }
 
 fn edit_plan(path: Path, edit state: State) -> u8 {
-  claim state.app.work.revision == 0 or save_and_exit called
+  claim state.app.work.revision == 0 or any save_and_exit(_, _, _) returned code { result == code }
 
   ending = run_on_screen(path, edit state) catch e {
     code = io.report(1, "doorplan: can't use the terminal: {e}")
@@ -87,6 +87,8 @@ fn save_and_exit(path: Path, edit state: State, code: u8) -> u8 {
 }
 
 fn main() -> u8 {
+  claim every edit_plan(_, _) returned code { result == code }
+
   options = cli.read<Options>("doorplan") catch e { return cli.report(e) }
   path = options.file.path()
   (file, saved) = plan_file.load(path) catch e {
