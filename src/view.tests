@@ -41,3 +41,10 @@ test "any size of terminal can be drawn on" {
   _ = user.press("\t→↓q")
   expect user.session.has_quit()
 }
+
+test "a room that runs off the screen still shows its whole pressure" {
+  var drawing = row_of(List.filled(5, plant.Grade.c))
+  drawing.change_room(5, room => room.fixed = -25)
+  var user = Desk(drawing, (90, 24))
+  expect user.press("").contains("C -25")
+}
