@@ -197,3 +197,51 @@ test "a chain of many doors is marked to its end" {
   expect List.filled_by(11, at => "{lines[2][12 * at + 12]}").join("") == "123456789++"
   expect lines[1][5] == '#' and lines[1][137] == '#'
 }
+
+// Any part of what a list of strokes draws on.
+type Scroll = Int where -3 <= it <= 20
+type Extent = Int where 1 <= it <= 30
+
+test "wherever the screen ends, a room in view is labeled, and no pressure reads as another" (
+  strokes: List<Stroke>,
+  scroll: (Scroll, Scroll),
+  size: (Extent, Extent),
+) {
+  var drawing = drawn_by(strokes)
+  for edge in drawing.doors.keys() { drawing.remove_door(edge) }
+  report = Review.of(drawing)
+  :assigned(levels) = report.verdict else panic("rooms with no doors can't conflict")
+  (left, top, columns, rows): (Int, Int, Int, Int) = (scroll.0, scroll.1 / 2, size.0, size.1)
+  frame = Picture((columns, rows), Cell { column: left, row: top }, drawing, report, none).frame
+
+  var named = Set<Size>(), measured = Set<Size>()
+  for row, line in frame.text().lines() {
+    var number = ""
+    for column, symbol in "{line} ".char_list() {
+      y = (top + row).floor_div(3)
+      if symbol is 'R' | 'L' {
+        named.add(drawing.room_at(Tile((left + column).floor_div(6), y)))
+      }
+
+      if (top + row).floor_mod(3) != 2 { continue }
+      if symbol is '+' | '-' | '0'..='9' {
+        number.push_char(symbol)
+        continue
+      }
+
+      if not number.is_empty() and symbol != '…' {
+        room = drawing.room_at(Tile((left + column - 1).floor_div(6), y))
+        expect number.to_int() == levels[room]
+        measured.add(room)
+      }
+
+      number.clear()
+    }
+  }
+
+  for tile, room in drawing.floor {
+    is_across = left <= 6 * tile.x + 1 and 6 * tile.x + 6 <= left + columns
+    is_down = top <= 3 * tile.y + 1 and 3 * tile.y + 3 <= top + rows
+    if is_across and is_down { expect named.has(room) and measured.has(room) }
+  }
+}
