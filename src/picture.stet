@@ -168,26 +168,40 @@ fn Picture.paint_route(edit self, drawing: Plan, route: Route) {
   }
 }
 
-// Each room's label goes on its widest row of tiles in view, so a large room keeps it as it
-// scrolls.
+// Each room's label goes on its widest stretch of floor in view. So a large room keeps it as it
+// scrolls, and the edge of the screen can't make -25 read as -2.
 fn Picture.paint_labels(edit self, drawing: Plan, report: Review, tiles: [Tile]) {
-  var widest = Map<Size, (Tile, Size)>()
+  var widest = Map<Size, (Cell, Size)>()
   for run in tiles.chunks_by(tile => (tile.y, drawing.room_at(tile))) {
-    edit best = widest.get_or_insert(drawing.room_at(run[0]), (run[0], run.size))
-    if run.size > best.1 { best = (run[0], run.size) }
+    space = @label_space(run) else continue
+    edit best = widest.get_or_insert(drawing.room_at(run[0]), space)
+    if space.1 > best.1 { best = space }
   }
 
-  for at, (tile, count) in widest {
+  for at, (start, width) in widest {
     if at == outside { continue }
     room = drawing.rooms[at]
-    width = count * tile_width - 1
     lines = [short_name(room, width), grade_and_level(room, report, at, width)]
     for row, line in lines {
       text = tui.truncate(line, width)
-      cell = corner_of(tile).moved(1 + (width - tui.display_width(text)) / 2, 1 + row)
+      cell = start.moved((width - tui.display_width(text)) / 2, row)
       @put(cell, text, Style { ..floor_style(drawing, at), bold: row == 1 })
     }
   }
+}
+
+// Returns where the floor of a row of tiles starts and how wide it is, as far as both its lines are
+// in view.
+fn Picture.label_space(self, run: [Tile]) -> (Cell, Size)? {
+  corner = corner_of(run[0])
+  if corner.row + 1 < @origin.row or corner.row + tile_height > @origin.row + @frame.rows {
+    return none
+  }
+
+  left = max(corner.column + 1, @origin.column)
+  right = min(corner.column + run.size * tile_width, @origin.column + @frame.columns)
+  if right <= left { return none }
+  (Cell { column: left, row: corner.row + 1 }, right - left)
 }
 
 fn short_name(room: plan.Room, width: Int) -> Text {

@@ -32,7 +32,7 @@ test "Tab goes round the findings, and brings each into view" {
 test "the drawing scrolls to follow the cursor" {
   var user = Desk(row_of(List.filled(9, plant.Grade.d)))
   screen = user.press("\x1b[1;2C".repeat(8))
-  expect ui.highlighted_text(user.render()) == "R\nD\nR9: grade D, +10 Pa"
+  expect ui.highlighted_text(user.render()) == "R9\nD +10\nR9: grade D, +10 Pa"
     and not screen.contains("R1")
 }
 
