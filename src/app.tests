@@ -65,3 +65,14 @@ test "advice is worked out afresh when a rule or a room's settings change" (seed
   state.change(drawing => drawing.rules.max_across_door = 35)
   expect state.report() == Review.of(state.drawing())
 }
+
+test "erasing a room that has no door doesn't change the advice" {
+  var drawing = between_fixed_rooms()
+  drawing.add_room(Room { name: "Shed", grade: :d }, [Tile(9, 9)])
+  var state = App(drawing)
+  shown = advice_shown(state)
+  for (kind, place) in shown[2..] { follow(edit state, kind, place) }
+  state.cursor = :tile(Tile(9, 9))
+  state.erase()
+  expect advice_shown(state) == shown[..2]
+}
