@@ -1,5 +1,7 @@
+import random
 import ./airlock_site
 import ./example
+import ./factories { factory }
 import ./plan { Door }
 import ./plans { Stroke, below, drawn_by, right_of, row_of }
 
@@ -90,4 +92,36 @@ test "a conflict has doors and advice, and following the advice settles it" (
   }
 
   expect Review.of(drawing).verdict is :assigned(_)
+}
+
+fn advice_in(report: Review) -> List<(Kind, Place)> {
+  report.findings
+    .filter(finding => finding.kind is :needs_airlock(_) | :beyond_airlock)
+    .map(finding => (finding.kind, finding.place))
+}
+
+// Erases or draws over some of a corner of a factory's room. Its doors stay joined, but rooms come
+// and go, and pieces are cut off them.
+fn redraw_a_corner(edit drawing: Plan, edit dice: random.Rng) {
+  (x, y) = (5 * dice.below(2), 5 * dice.below(2))
+  tiles = grid.rectangle(Tile(x, y), Tile(x + 1, y + 1)).filter(_ => dice.below(2) == 0)
+  if dice.below(2) == 0 {
+    drawing.give_tiles(plant.outside, tiles)
+  } else {
+    drawing.add_room(plan.Room { name: drawing.unused_name("Room"), grade: :d }, tiles)
+  }
+}
+
+test "no redrawing changes the advice, if the doors still join the same rooms" (seed: u64) {
+  var drawing = factory(seed), dice = random.new(seed)
+
+  // This starts from other advice than a fresh search would give, so that one can't pass for it.
+  var report = Review.of(drawing, List.filled(drawing.doors.size, Remedy.shut))
+  advice = advice_in(report)
+  for _ in 0..6 {
+    before = copy drawing
+    redraw_a_corner(edit drawing, edit dice)
+    report = Review.of(drawing, report.standing_advice(before, drawing))
+    expect advice_in(report) == advice
+  }
 }
