@@ -3,7 +3,7 @@ part review_spec
 
 import ./airlocks { Remedy }
 import ./grid { Edge, Place, Tile }
-import ./plan { Plan, Route }
+import ./plan { Plan, Room, Route }
 import ./plant { Flow, Grade, Plant }
 import ./pressures { Demand }
 import ./routes
@@ -83,18 +83,33 @@ pub fn Review.advised_airlock(self, edge: Edge) -> Grade? {
 // are built one at a time, and fresh advice after each could make a waste of those already built.
 // None is left if a rule or a room's settings have changed.
 pub fn Review.standing_advice(self, before: Plan, after: Plan) -> List<Remedy> {
-  if @verdict is :assigned(_) or after.rules != before.rules { return [] }
-  if not after.plant().spaces.starts_with(before.plant().spaces) { return [] }
+  if @verdict is :assigned(_) or has_new_settings(before, after) { return [] }
 
   var advice = Map<Edge, Remedy>()
   for finding in @findings {
     :edge(edge) = finding.place else continue
-    if after.rooms_beside(edge) != before.rooms_beside(edge) { continue }
+    if not [edge.tile, edge.far_tile()].all(tile => is_in_same_room(before, after, tile)) {
+      continue
+    }
+
     if finding.kind is :needs_airlock(grade) { advice[edge] = :airlock(grade) }
     if finding.kind is :beyond_airlock { advice[edge] = :shut }
   }
 
   after.doors.map((edge, _) => advice.get(edge) else :leave)
+}
+
+fn has_new_settings(before: Plan, after: Plan) -> Bool {
+  is_redrawn = after.floor != before.floor
+    or after.rooms.map(room => room.name) != before.rooms.map(room => room.name)
+  after.rules != before.rules or (not is_redrawn and after.rooms != before.rooms)
+}
+
+// Redrawing renumbers rooms, and renames a piece that's cut off, so this goes by their settings.
+// Only its name tells a new airlock from one that it was built in.
+fn is_in_same_room(before: Plan, after: Plan, tile: Tile) -> Bool {
+  (was, now) = (before.rooms[before.room_at(tile)], after.rooms[after.room_at(tile)])
+  if now.purpose is :airlock { now == was } else { Room { ..now, name: was.name } == was }
 }
 
 fn place_of_room(drawing: Plan, room: Size) -> Place { :tile(drawing.tiles_by_room()[room][0]) }
