@@ -37,6 +37,11 @@ test "no airlock makes up for weak air handling, but other conflicts still get t
   expect advise(site) == [:shut, :airlock(:unclassified)]
 }
 
+test "a door isn't removed where two airlocks of other grades would keep it" {
+  rooms = [Space { grade: :unclassified, fixed: 20 }, room(:c), Space { grade: :a, fixed: 10 }]
+  expect advise(plant_of(rooms, [door(1, 2), door(2, 3)])) == [:airlock(:c), :airlock(:a)]
+}
+
 fn can_be_assigned(site: Plant, remedies: [Remedy]) -> Bool {
   pressures.assign(apply(site, remedies)) is :assigned(_)
 }
