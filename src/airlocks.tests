@@ -1,5 +1,6 @@
+import random
 import ./plant { Rules }
-import ./plants { Sketch, door, dusty, plant_of, room }
+import ./plants { Sketch, door, dusty, plant_of, room, strained_plant }
 
 expect grades_between(:d, :d) == [:d]
 expect grades_between(:d, :c) == [:c, :d]
@@ -76,6 +77,29 @@ test "if one airlock is enough, no more is advised" (sketch: Sketch) {
   for at in 0..site.links.size {
     if airlocks_for(site, at).any(one => can_be_assigned(site, changed(as_drawn, at, one))) {
       expect advised is [] | [:airlock(_)]
+    }
+  }
+}
+
+// Tries each grade of airlock, and none, at each of `doors`. They're shut in `remedies`.
+fn can_keep(site: Plant, remedies: [Remedy], doors: [Size]) -> Bool {
+  if not can_be_assigned(site, remedies) { return false }
+  at = doors.first() else return true
+  ([Remedy.leave] + Grade.all.map(grade => Remedy.airlock(grade))).any(
+    remedy => can_keep(site, changed(remedies, at, remedy), doors[1..])
+  )
+}
+
+test "a door is removed only if no airlocks could keep it beside the doors that stay" (seed: u64) {
+  var dice = random.new(seed)
+  for _ in 0..10 {
+    site = strained_plant(edit dice)
+    remedies = advise(site)
+    kept = List.filled_by(remedies.size, at => Size(at)).filter(at => remedies[at] is not :shut)
+    for at, remedy in remedies {
+      if remedy is :shut {
+        expect not can_keep(site, List.filled(remedies.size, Remedy.shut), [at] + kept)
+      }
     }
   }
 }

@@ -1,5 +1,6 @@
 // Builds plants for tests.
-import ./plant { Flow, Grade, Link, Opening, Plant, Rules, Space }
+import random
+import ./plant { Flow, Grade, Link, Opening, Pascals, Plant, Rules, Space }
 
 pub fn room(grade: Grade) -> Space { Space { grade } }
 pub fn dusty(grade: Grade) -> Space { Space { grade, is_dusty: true } }
@@ -48,5 +49,39 @@ pub fn Sketch.plant(self) -> Plant {
     highest: @sizes[5] + 1,
     lowest: -@sizes[6],
     dusty_may_draw_dirt: @dusty_may_draw_dirt,
+  })
+}
+
+// Returns a row of rooms that starts outside, with a few more doors. Its rules are tight and many
+// pressures are fixed, some beyond the range, so that airlocks often only just help.
+pub fn strained_plant(edit dice: random.Rng) -> Plant {
+  count = 2 + dice.below(3)
+  rooms = List.filled_by(count, _ => Space {
+    grade: Grade.all[dice.below(5)],
+    is_dusty: dice.below(5) == 0,
+    fixed: if dice.below(5) < 2 { Pascals(dice.below(17) - 6) } else { none },
+  })
+
+  var links = List<Link>()
+  for at in dice.below(2)..count + dice.below(3) {
+    first = if at < count { at } else { dice.below(count) }
+    second = if at < count { at + 1 } else { first + 1 + dice.below(count - first) }
+    links.push(Link {
+      first,
+      second,
+      opening: Opening.all[dice.below(2)],
+      flow: Flow.all.get(dice.below(10)),
+    })
+  }
+
+  plant_of(rooms, links, Rules {
+    grade_drop: 1 + dice.below(3),
+    dust_drop: 1 + dice.below(3),
+    set_flow_drop: 1 + dice.below(3),
+    max_across_door: 3 + dice.below(5),
+    max_across_hatch: 2 + dice.below(5),
+    highest: dice.below(9),
+    lowest: -dice.below(5),
+    dusty_may_draw_dirt: dice.below(2) == 0,
   })
 }
