@@ -2,10 +2,10 @@
 //
 // An airlock is an ordinary room that isn't dusty, and follows the ordinary rules. It helps because
 // it can be above both its neighbors, below both, or share a large drop between its two doors.
-part airlock_spec
+part airlock_spec, reopening
 
-import ./plant { Grade, Link, Plant, Space }
-import ./pressures { can_work }
+import ./plant { Grade, Link, Pascals, Plant, Space, outside }
+import ./pressures { Demand, can_work }
 
 // `shut` is for a link where no airlock was found to help.
 pub type Remedy = leave | airlock(Grade) | shut
@@ -65,7 +65,7 @@ fn settles(site: Plant, remedies: [Remedy]) -> Bool {
 }
 
 // Returns the links of the original plant that a conflict of the remedied one passes through.
-fn original_links(remedies: [Remedy], chain: [pressures.Demand]) -> List<Size> {
+fn original_links(remedies: [Remedy], chain: [Demand]) -> List<Size> {
   var origins = List<Size>()
   for at, remedy in remedies {
     match remedy {
@@ -153,6 +153,25 @@ fn ease(site: Plant, edit remedies: List<Remedy>) {
   }
 }
 
+// Settles one chain at a time. A link stays shut only if no airlocks would keep it.
+fn search(site: Plant) -> List<Remedy> {
+  claim result.size == site.links.size and settles(site, result)
+
+  var remedies = List.filled(site.links.size, Remedy.leave)
+  while pressures.find_conflict(apply(site, remedies)) is some(chain) {
+    (at, remedy) = next_remedy(site, remedies, original_links(remedies, chain))
+    remedies[at] = remedy
+  }
+
+  // This comes first because it keeps the best grades, where that's enough to open a link.
+  ease(site, edit remedies)
+  for at in 0..site.links.size {
+    if remedies[at] is :shut and reopened(site, remedies, at) is some(better) { remedies = better }
+  }
+
+  remedies
+}
+
 // Returns a remedy for each link. Together they leave no conflict, and each is needed, though
 // another set might be smaller. It starts from the `standing` advice if that's enough.
 pub fn advise(site: Plant, standing: [Remedy] = []) -> List<Remedy> {
@@ -164,12 +183,7 @@ pub fn advise(site: Plant, standing: [Remedy] = []) -> List<Remedy> {
   var remedies = if standing.size == site.links.size and settles(site, standing) {
     copy standing
   } else {
-    List.filled(site.links.size, Remedy.leave)
-  }
-
-  while pressures.find_conflict(apply(site, remedies)) is some(chain) {
-    (at, remedy) = next_remedy(site, remedies, original_links(remedies, chain))
-    remedies[at] = remedy
+    search(site)
   }
 
   ease(site, edit remedies)
