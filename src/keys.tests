@@ -60,6 +60,14 @@ test "an airlock gets the advised grade, or the usual one where none is advised"
   expect screen.contains(airlock) and screen.contains("Pressures work")
 }
 
+test "where one airlock isn't enough, the engineer can build two in a row" {
+  var user = Desk(Plan())
+  _ = user.press("r→→\r\rp60\r→d")
+  expect user.state.report().findings.any(finding => finding.text.ends_with("try two in a row."))
+  expect user.press("a").contains("◆")
+  expect user.press("\x1b[Za").contains("Pressures work")
+}
+
 test "an airlock that doesn't fit is refused" {
   var user = Desk(Plan())
   expect user.press("r\r\r→→r\r\r←da").contains("Neither side has a tile to spare")

@@ -178,8 +178,10 @@ fn remedy_findings(drawing: Plan, site: Plant, standing: [Remedy]) -> List<Findi
       :leave => continue
       :airlock(grade) =>
         (Kind.needs_airlock(grade), "Put a grade {grade.letter} airlock at {door}.")
-      :shut =>
-        (Kind.beyond_airlock, "No airlock was found to settle {door}. Remove it, or ease a rule.")
+      :shut => (
+        Kind.beyond_airlock,
+        "No single airlock was found to settle {door}. Remove it, ease a rule, or try two in a row.",
+      )
     }
 
     findings.push(Finding { kind, place: :edge(edges[at]), text })
