@@ -30,6 +30,22 @@ test "it doesn't take a whole room or another door" {
   expect build(drawing, right_of(1, 0), :d) is none
 }
 
+test "it's refused only if neither side has a tile to spare" (strokes: List<Stroke>) {
+  drawing = drawn_by(strokes)
+  for edge, _ in drawing.doors {
+    has_room = [edge.tile, edge.far_tile()].any(tile => {
+      var drawn = copy drawing
+      drawn.add_room(Room { name: "Lock", grade: :d }, [tile])
+      lock = drawn.room_at(tile)
+      drawn.rooms.size == drawing.rooms.size + 1
+        and drawn.plant().links.count(link => link.first == lock or link.second == lock) == 1
+        and tile.neighbors().any(next => drawing.room_at(next) == drawing.room_at(tile))
+    })
+
+    expect (build(drawing, edge, :d) is not none) == has_room
+  }
+}
+
 test "the airlock that's built works like the one that was advised" (
   strokes: List<Stroke>,
   grade: plant.Grade,

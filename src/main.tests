@@ -49,6 +49,15 @@ test "a plan that can't be saved is reported, and printed at the end" {
   expect Stdout.out.contains("Not saved") and Stdout.out.contains(`"name":"Store"`)
 }
 
+test "a plan that can't be saved is printed after SIGTERM too, and the signal ends the run" {
+  run_as_written()
+  Fs.free_bytes = 0
+  Stdin.after(1s, "r\rStore\r")
+  Signals.after(2s, :term)
+  _ = main()
+  expect Signals.exit_signal == :term and Stdout.out.contains(`"name":"Store"`)
+}
+
 // Runs main, while something else changes the file two seconds in. None removes it.
 fn run_with_meddling(contents: Str?) -> u8 {
   codes = tasks.map([true, false], is_main => {

@@ -1,5 +1,5 @@
 import ./example
-import ./plans { Stroke, drawn_by }
+import ./plans { Stroke, drawn_by, right_of }
 
 test "a plan reads back as it was" (strokes: List<Stroke>, rules: Rules, name: Text) {
   var drawing = drawn_by(strokes)
@@ -7,6 +7,17 @@ test "a plan reads back as it was" (strokes: List<Stroke>, rules: Rules, name: T
   drawing.put_door(Edge { tile: Tile(-1_000_001, 1_000_000), side: :right }, Door {})
   (drawing.rules, drawing.routes) = (rules, example.tablet_factory().routes)
   expect decode(encode(drawing)) == drawing
+}
+
+test "a saved file keeps its meaning" {
+  drawing = decode(
+    `{"rules":{"grade_drop":15},"rooms":[{"room":{"name":"Mill","grade":"c","purpose":"dusty","fixed":-10},"tiles":[{"x":0,"y":0}]}],"doors":[{"edge":{"tile":{"x":0,"y":0},"side":"right"},"door":{"opening":"hatch","flow":"backward"}}],"routes":[{"traffic":"materials","path":[{"x":1,"y":0},{"x":0,"y":0}]}]}`
+  )
+  expect drawing.rules == Rules { grade_drop: 15 }
+  expect drawing.rooms[drawing.room_at(Tile(0, 0))]
+    == Room { name: "Mill", grade: :c, purpose: :dusty, fixed: -10 }
+  expect drawing.doors[right_of(0, 0)] == Door { opening: :hatch, flow: :backward }
+  expect drawing.routes == [Route { traffic: :materials, path: [Tile(1, 0), Tile(0, 0)] }]
 }
 
 fn edited(from: Str, to: Str) -> Plan { decode(encode(example.tablet_factory()).replace(from, to)) }
