@@ -76,3 +76,20 @@ test "erasing a room that has no door doesn't change the advice" {
   state.erase()
   expect advice_shown(state) == shown[..2]
 }
+
+test "advice that a fresh search would change outlasts erasing a room, an undo and a redo" {
+  var drawing = factory(181)
+  drawing.add_room(Room { name: "Shed", grade: :d }, [Tile(20, 20)])
+  var state = App(drawing)
+  [first, (kind, place)] = advice_shown(state) else panic("this factory has two pieces of advice")
+  follow(edit state, kind, place)
+  expect advice_shown(App(state.drawing())) != [first]
+
+  state.cursor = :tile(Tile(20, 20))
+  state.erase()
+  expect advice_shown(state) == [first]
+  state.undo()
+  expect advice_shown(state) == [first]
+  state.redo()
+  expect advice_shown(state) == [first]
+}
