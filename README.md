@@ -49,7 +49,7 @@ These hold for any drawing and any rules, if the program gives an answer.
 **Airlocks**
 - With all of the advice followed, some pressures work. With any one part left out, none do. Here an airlock is a room of the advised grade, with a door to each side. The proof rests on the search running the solver on its own advice, so this is checked on every call.
 - Each part of that advice is reported at its own door, and no other advice is.
-- If `a` builds an airlock where one is advised, it has the advised grade. It takes one tile beside the door, gets a second door of the same kind, keeps a flow that you set, and changes no other door or room.
+- If `a` builds an airlock where one is advised, it has the advised grade. It takes one tile beside the door, gets a second door of the same kind, keeps a flow that you set on the door by which its air leaves, and changes no other door or room.
 
 **Routes**
 - Every step of every route that skips a grade is flagged, at the edge that it crosses. A skip is flagged nowhere else.
@@ -57,14 +57,15 @@ These hold for any drawing and any rules, if the program gives an answer.
 **The drawing and its file**
 - The pressures and findings are those of the current drawing, after any change, undo or redo. Each door is always in a wall.
 - Only one function writes a file. It agrees to replace one only if that holds what this run read as a plan, or tried to save. The library can still miss a change that another program makes in the instant before the new file takes its place.
-- When the screen closes after a change, the last save succeeds, or else the plan is printed and the exit code is 1.
+- When the screen closes after a change, the last save succeeds, or else the plan is printed. The exit code is then 1, unless a signal stopped the program.
 
 The proofs stop at the list of pressures and findings, before the screen, and at the call that saves, before the disk. They share with the code the one line that looks up a tile's room.
 
 ## What's only tested
-- Painting the pressures, arrows, chain, advice and flags in the right places, and their words. Tests read generated factories back off the screen.
+- Painting the pressures, arrows, chain, advice and flags in the right places, and their words. Tests read generated factories back off the screen, and labels wherever the screen cuts them.
 - That the solver and the search for airlocks finish without a panic, and which pressures are preferred. The solver is compared with trying every set of pressures on small plants.
-- That building the advised airlocks one at a time, in any order, leaves the rest of the advice as it was and ends the conflict, and that `a` finds a place where there is one.
-- That a chain is a loop that passes each room only once, the warnings, and the flags for a route that meets a wall or a hatch.
+- That fresh advice removes a door only if no airlocks, one to a door, could keep it, and which grade an airlock is given. The proofs alone would allow advice that only removes doors. The search is compared with trying every set of airlocks on small plants.
+- That building the advised airlocks one at a time, in any order, ends the conflict if there's space for them, and that `a` finds a place where there is one. That the rest of the advice stays as it was while you build or redraw.
+- That a chain is a loop that passes each room only once, how many pascals it conflicts by, the warnings, and the flags for a route that meets a wall or a hatch.
 - The keys, undo, and that each room stays in one piece.
 - That what's saved reads back as the same plan, and that it's saved as you go. Tests cover a failing disk, a kill, a power loss, and two runs that save at once.
