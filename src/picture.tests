@@ -209,6 +209,9 @@ test "wherever the screen ends, a room in view is labeled, and no pressure reads
 ) {
   var drawing = drawn_by(strokes)
   for edge in drawing.doors.keys() { drawing.remove_door(edge) }
+
+  // A warning's mark may cover one letter of a name.
+  for at in 1..drawing.rooms.size { drawing.change_room(at, room => room.name = "RR") }
   report = Review.of(drawing)
   :assigned(levels) = report.verdict else panic("rooms with no doors can't conflict")
   (left, top, columns, rows): (Int, Int, Int, Int) = (scroll.0, scroll.1 / 2, size.0, size.1)
@@ -219,7 +222,7 @@ test "wherever the screen ends, a room in view is labeled, and no pressure reads
     var number = ""
     for column, symbol in "{line} ".char_list() {
       y = (top + row).floor_div(3)
-      if symbol is 'R' | 'L' {
+      if symbol == 'R' {
         named.add(drawing.room_at(Tile((left + column).floor_div(6), y)))
       }
 
