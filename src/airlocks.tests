@@ -43,6 +43,12 @@ test "a door isn't removed where two airlocks of other grades would keep it" {
   expect advise(plant_of(rooms, [door(1, 2), door(2, 3)])) == [:airlock(:c), :airlock(:a)]
 }
 
+test "two airlocks aren't advised if each is needed only for the other" {
+  rooms = [room(:b), Space { grade: :unclassified, fixed: 45 }]
+  site = plant_of(rooms, [door(0, 1), door(0, 1), door(1, 2)], Rules { max_across_door: 15 })
+  expect advise(site) == [:leave, :leave, :shut]
+}
+
 fn can_be_assigned(site: Plant, remedies: [Remedy]) -> Bool {
   pressures.assign(apply(site, remedies)) is :assigned(_)
 }

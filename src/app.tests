@@ -35,6 +35,10 @@ test "following one piece of advice leaves the rest as it was, until the conflic
   expect_advice_to_hold(factory(seed), order)
 }
 
+test "the conflict doesn't end with advice left over" {
+  expect_advice_to_hold(factory(1218339472893), 1)
+}
+
 // Advice that was worked out afresh after each airlock ended by asking for a door to be removed.
 fn between_fixed_rooms() -> Plan {
   var drawing = row_of([:c, :c, :unclassified])
