@@ -109,3 +109,26 @@ test "a door is removed only if no airlocks could keep it beside the doors that 
     }
   }
 }
+
+test "no lesser part of the advice is enough, whatever advice was standing" (seed: u64) {
+  var dice = random.new(seed)
+  for _ in 0..50 {
+    site = strained_plant(edit dice)
+    standing = List.filled_by(site.links.size, at => if dice.below(3) == 0 {
+      Remedy.shut
+    } else {
+      airlocks_for(site, at)[0]
+    })
+
+    remedies = advise(site, standing)
+    for choice in 0..2.pow(remedies.size) {
+      followed = List.filled_by(remedies.size, at => if choice / 2.pow(at) % 2 == 0 {
+        Remedy.leave
+      } else {
+        remedies[at]
+      })
+
+      expect followed == remedies or not can_be_assigned(site, followed)
+    }
+  }
+}
