@@ -64,6 +64,7 @@ The proofs stop at the list of pressures and findings, before the screen, and at
 ## What's only tested
 - Painting the pressures, arrows, chain, advice and flags in the right places, and their words. Tests read generated factories back off the screen, and labels wherever the screen cuts them.
 - That the solver and the search for airlocks finish without a panic, and which pressures are preferred. The solver is compared with trying every set of pressures on small plants.
+- That no two or more parts of the advice could be left out together.
 - That fresh advice removes a door only if no airlocks, one to a door, could keep it, and which grade an airlock is given. The proofs alone would allow advice that only removes doors. The search is compared with trying every set of airlocks on small plants.
 - That building the advised airlocks one at a time, in any order, ends the conflict if there's space for them, and that `a` finds a place where there is one. That the rest of the advice stays as it was while you build or redraw.
 - That a chain is a loop that passes each room only once, how many pascals it conflicts by, the warnings, and the flags for a route that meets a wall or a hatch.

@@ -2,7 +2,7 @@
 //
 // An airlock is an ordinary room that isn't dusty, and follows the ordinary rules. It helps because
 // it can be above both its neighbors, below both, or share a large drop between its two doors.
-part airlock_spec, reopening
+part airlock_spec, rearranging
 
 import ./plant { Grade, Link, Pascals, Plant, Space, outside }
 import ./pressures { Demand, can_work }
@@ -153,6 +153,19 @@ fn ease(site: Plant, edit remedies: List<Remedy>) {
   }
 }
 
+// An airlock of a grade in between asks for two drops, so two of them may be needed only for each
+// other. This drops each remedy that the other advised links can make up for.
+fn drop_needless(site: Plant, edit remedies: List<Remedy>) {
+  proved require remedies.size == site.links.size and settles(site, remedies)
+  claim remedies.size == site.links.size and settles(site, remedies)
+
+  for at in 0..site.links.size {
+    if remedies[at] is :leave { continue }
+    others = changed(remedies, at, :leave)
+    remedies = rearranged(site, others, link => others[link] is not :leave) else continue
+  }
+}
+
 // Settles one chain at a time. A link stays shut only if no airlocks would keep it.
 fn search(site: Plant) -> List<Remedy> {
   claim result.size == site.links.size and settles(site, result)
@@ -166,7 +179,8 @@ fn search(site: Plant) -> List<Remedy> {
   // This comes first because it keeps the best grades, where that's enough to open a link.
   ease(site, edit remedies)
   for at in 0..site.links.size {
-    if remedies[at] is :shut and reopened(site, remedies, at) is some(better) { remedies = better }
+    if remedies[at] is not :shut { continue }
+    remedies = rearranged(site, changed(remedies, at, :leave), _ => true) else continue
   }
 
   remedies
@@ -186,6 +200,7 @@ pub fn advise(site: Plant, standing: [Remedy] = []) -> List<Remedy> {
     search(site)
   }
 
+  drop_needless(site, edit remedies)
   ease(site, edit remedies)
   remedies
 }

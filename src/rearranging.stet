@@ -1,4 +1,4 @@
-// Looks for airlocks that would keep a door, before the engineer is told to remove it.
+// Looks for other airlocks that would do, before the engineer is told that a remedy is needed.
 //
 // There's no need to try every set of them. A link's first resort allows all the pressures that any
 // remedy does, except for some high ones, and each later resort trades low pressures for higher
@@ -40,19 +40,17 @@ fn from_the_top(site: Plant, chain: [Demand]) -> List<Demand>? {
   none
 }
 
-// Returns remedies that keep `door` and shut no other, or none if there aren't any.
-fn reopened(site: Plant, remedies: [Remedy], door: Size) -> List<Remedy>? {
+// Settles the plant by adding, regrading or dropping airlocks at the links that may change. Returns
+// none if that can't be done.
+fn rearranged(site: Plant, remedies: [Remedy], may_change: fn(Size) -> Bool) -> List<Remedy>? {
   proved require remedies.size == site.links.size
   claim if result is some(found) { found.size == site.links.size and settles(site, found) }
 
-  var trial = changed(remedies, door, :leave), tried = List.filled(remedies.size, 0)
+  var trial = copy remedies, tried = List.filled(remedies.size, 0)
   while pressures.find_conflict(apply(site, trial)) is some(chain) {
-    at: Size = if original_links(trial, chain).first_where(at => tried[at] == 0) is some(untried) {
-      untried
-    } else {
-      original_links(trial, try from_the_top(apply(site, trial), chain))[0]
-    }
-
+    untried = original_links(trial, chain).filter(at => may_change(at) and tried[at] == 0)
+    at = untried.first() else original_links(trial, try from_the_top(apply(site, trial), chain))[0]
+    if not may_change(at) { return none }
     trial[at] = try resorts(site, site.links[at]).get(tried[at])
     tried[at] += 1
   }
