@@ -115,11 +115,14 @@ test "each rule can be changed, within its range" {
   var user = Desk(row_of([:d]))
   expect user.press("o\x1b[1;2C").contains("R1: grade D, +15 Pa")
   expect user.press("↓←↓←←←←←").contains("can't go so far")
+  expect user.press("↓←←←←←").contains("can't go so far")
+  expect user.press("→").contains("Least drop at an airlock's door          2 Pa")
   expect not user.press("↓→↓→→↓→→→↓←↓→\r").contains("Least drop")
   expect user.state.drawing().rules == plant.Rules {
     grade_drop: 15,
     dust_drop: 9,
     set_flow_drop: 1,
+    airlock_drop: 2,
     max_across_door: 26,
     max_across_hatch: 27,
     highest: 63,

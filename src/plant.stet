@@ -23,11 +23,16 @@ pub type Opening = door | hatch
 // Forward is from a link's first space to its second.
 pub type Flow = forward | backward
 
+// How an airlock holds its air: no special way, passing it through, above its neighbors, or below.
+pub type AirlockKind = plain | cascade | bubble | sink
+
 pub data Rules {
   // The least drop toward a dirtier room, into a dusty room, and along a flow that's set by hand.
   grade_drop: Difference = 10,
   dust_drop: Difference = 10,
   set_flow_drop: Difference = 5,
+  // The least drop that an airlock's kind asks for at a door.
+  airlock_drop: Difference = 5,
   // Beyond these, a door or a hatch is too hard to open.
   max_across_door: Difference = 25,
   max_across_hatch: Difference = 25,
@@ -44,7 +49,12 @@ pub fn Rules.max_across(self, opening: Opening) -> Difference {
   }
 }
 
-pub data Space { grade: Grade, is_dusty: Bool = false, fixed: Pascals? = none }
+pub data Space {
+  grade: Grade,
+  is_dusty: Bool = false,
+  fixed: Pascals? = none,
+  airlock: AirlockKind? = none,
+}
 
 // A door or a hatch. Its ends are positions in the plant's spaces.
 pub data Link { first: Size, second: Size, opening: Opening = :door, flow: Flow? = none }

@@ -1,9 +1,10 @@
 // Builds plants for tests.
 import random
-import ./plant { Flow, Grade, Link, Opening, Pascals, Plant, Rules, Space }
+import ./plant { AirlockKind, Flow, Grade, Link, Opening, Pascals, Plant, Rules, Space }
 
 pub fn room(grade: Grade) -> Space { Space { grade } }
 pub fn dusty(grade: Grade) -> Space { Space { grade, is_dusty: true } }
+pub fn airlock(grade: Grade, kind: AirlockKind) -> Space { Space { grade, airlock: kind } }
 pub fn door(first: Size, second: Size) -> Link { Link { first, second } }
 
 // The rooms are numbered from 1, after the outside.
@@ -50,6 +51,16 @@ pub fn Sketch.plant(self) -> Plant {
     lowest: -@sizes[6],
     dusty_may_draw_dirt: @dusty_may_draw_dirt,
   })
+}
+
+// Makes airlocks of about half of the rooms that aren't dusty.
+pub fn with_airlocks(take site: Plant, edit dice: random.Rng) -> Plant {
+  for at in 1..site.spaces.size {
+    if not site.spaces[at].is_dusty { site.spaces[at].airlock = AirlockKind.all.get(dice.below(7)) }
+  }
+
+  site.rules.airlock_drop = 1 + dice.below(4)
+  site
 }
 
 // Returns a row of rooms that starts outside, with a few more doors. Its rules are tight and many

@@ -2,6 +2,30 @@
 // that it judges.
 part of pressures
 
+spec fn must_keep_dirt_out(rules: Rules, source: Space, target: Space) -> Bool {
+  source.grade.cleanliness > target.grade.cleanliness
+    and not (source.is_dusty and rules.dusty_may_draw_dirt)
+}
+
+// An airlock's kind sends air from `source` to `target`, which is the way that `flow` goes.
+spec fn is_sent_by_kind(
+  rules: Rules,
+  link: Link,
+  flow: Flow,
+  source: Space,
+  target: Space,
+) -> Bool {
+  must_go = must_keep_dirt_out(rules, source, target) or target.is_dusty or link.flow == flow
+  must_return = must_keep_dirt_out(rules, target, source)
+    or source.is_dusty
+    or (link.flow is not none and link.flow != flow)
+
+  source.airlock == :bubble
+    or target.airlock == :sink
+    or (must_go and (source.airlock == :cascade or target.airlock == :cascade))
+    or (not must_return and target.airlock == :cascade and source.airlock is none)
+}
+
 // `drop` is how much lower the pressure is in `target` than in `source`.
 spec fn is_good_drop(
   rules: Rules,
@@ -11,13 +35,12 @@ spec fn is_good_drop(
   target: Space,
   drop: Int,
 ) -> Bool {
-  is_cleaner = source.grade.cleanliness > target.grade.cleanliness
-  must_keep_dirt_out = is_cleaner and not (source.is_dusty and rules.dusty_may_draw_dirt)
   most = if link.opening is :door { rules.max_across_door } else { rules.max_across_hatch }
 
-  (not must_keep_dirt_out or drop >= rules.grade_drop)
+  (not must_keep_dirt_out(rules, source, target) or drop >= rules.grade_drop)
     and (not target.is_dusty or drop >= rules.dust_drop)
     and (link.flow != flow or drop >= rules.set_flow_drop)
+    and (not is_sent_by_kind(rules, link, flow, source, target) or drop >= rules.airlock_drop)
     and -drop <= most
 }
 

@@ -8,7 +8,7 @@ import ./solver { Gap }
 pub type Demand = drop(link: Size, flow: Flow) | at_least(space: Size) | at_most(space: Size)
 
 // The rule that sets the least drop across a link.
-pub type Reason = keep_dirt_out | hold_powder_in | set_by_hand | still_opens
+pub type Reason = keep_dirt_out | hold_powder_in | set_by_hand | airlock_kind | still_opens
 
 // A conflict is a loop, in which each demand's low side is the next one's high side.
 pub type Outcome = assigned(List<Int>) | conflict(List<Demand>)
@@ -16,6 +16,28 @@ pub type Outcome = assigned(List<Int>) | conflict(List<Demand>)
 // Returns the least that the pressure has to drop in this direction, and the rule that asks for it.
 // If no rule sends air this way, it's negative: the most that the pressure may rise.
 pub fn least_drop(site: Plant, link: Link, flow: Flow) -> (Int, Reason) {
+  (drop, reason) = drop_without_kinds(site, link, flow)
+  is_asked = kind_asks(site, link, flow, link.first) or kind_asks(site, link, flow, link.second)
+  if is_asked and site.rules.airlock_drop > drop { return (site.rules.airlock_drop, :airlock_kind) }
+  (drop, reason)
+}
+
+// Returns whether the space at one `end` of a link is an airlock whose kind sends air this way.
+pub fn kind_asks(site: Plant, link: Link, flow: Flow, end: Size) -> Bool {
+  kind = site.spaces[end].airlock else return false
+  (from, to) = ends(link, flow)
+  match kind {
+    :plain => false
+    :bubble => end == from
+    :sink => end == to
+    :cascade if drop_without_kinds(site, link, flow).0 > 0 => true
+    :cascade => end == to
+      and site.spaces[from].airlock is none
+      and Flow.all.all(way => drop_without_kinds(site, link, way).0 < 0)
+  }
+}
+
+fn drop_without_kinds(site: Plant, link: Link, flow: Flow) -> (Int, Reason) {
   (from, to) = ends(link, flow)
   source = site.spaces[from]
   target = site.spaces[to]
@@ -102,7 +124,9 @@ pub fn find_conflict(site: Plant) -> List<Demand>? {
 
 // The pressure that a space gets if nothing is in the way.
 fn usual_level(space: Space, rules: Rules) -> Int {
-  space.grade.cleanliness * rules.grade_drop - if space.is_dusty { rules.dust_drop } else { 0 }
+  space.grade.cleanliness * rules.grade_drop
+    - Int(space.is_dusty) * rules.dust_drop
+    - Int(space.airlock == :sink) * rules.airlock_drop
 }
 
 // Returns each space's usual pressure, or the highest that it can have if that's lower. Finding the

@@ -1,4 +1,5 @@
-import ./plants { Sketch, door, dusty, plant_of, room }
+import random
+import ./plants { Sketch, airlock, door, dusty, plant_of, room, with_airlocks }
 
 fn conflicting_links(site: Plant) -> List<Size> {
   :conflict(chain) = assign(site) else return []
@@ -52,6 +53,49 @@ test "a fixed pressure is kept, even beyond the range for other rooms" {
   expect conflicting_links(plant_of([Space { grade: :d, fixed: 9 }], [door(0, 1)])) == [0]
 }
 
+fn row_of(take rooms: List<Space>, rules: Rules = Rules {}) -> Plant {
+  plant_of(rooms, List.filled_by(rooms.size - 1, at => door(at + 1, at + 2)), rules)
+}
+
+test "each kind of airlock between a lobby and a corridor" {
+  (lobby, corridor) = (room(:unclassified), room(:d))
+  expect assign(row_of([lobby, airlock(:d, :plain), corridor])) == :assigned([0, 0, 10, 10])
+  expect assign(row_of([lobby, airlock(:d, :cascade), corridor])) == :assigned([0, 0, 10, 15])
+  expect assign(row_of([lobby, airlock(:d, :bubble), corridor])) == :assigned([0, 0, 15, 10])
+  expect conflicting_links(row_of([lobby, airlock(:d, :sink), corridor])) == [0]
+  expect assign(row_of([lobby, airlock(:d, :cascade), corridor], Rules { airlock_drop: 12 }))
+    == :assigned([0, 0, 12, 24])
+}
+
+test "a sink goes down, rather than its neighbors up" {
+  expect assign(row_of([room(:d), airlock(:d, :sink), room(:d)])) == :assigned([0, 10, 5, 10])
+}
+
+test "a cascade asks nothing of another airlock, where no rule requires a way" {
+  expect assign(row_of([room(:d), airlock(:d, :cascade), airlock(:d, each(:plain, :cascade))]))
+    == :assigned([0, 15, 10, 10])
+}
+
+// `outflow` is how far the airlock is above the room beyond, and `way_out` leads there.
+fn holds_its_air(
+  rules: Rules,
+  link: Link,
+  way_out: Flow,
+  lock: Space,
+  beyond: Space,
+  outflow: Int,
+) -> Bool {
+  (blows, draws) = (outflow >= rules.airlock_drop, -outflow >= rules.airlock_drop)
+  match lock.airlock else :plain {
+    :plain => true
+    :bubble => blows
+    :sink => draws
+    :cascade if beyond.is_dusty or Int(lock.grade) > Int(beyond.grade) => blows
+    :cascade if link.flow is some(flow) => if flow == way_out { blows } else { draws }
+    :cascade => draws or (beyond.airlock is not none and beyond.grade == lock.grade)
+  }
+}
+
 // The rules once more, as an inspector with a gauge would check them.
 fn passes_inspection(site: Plant, levels: [Int]) -> Bool {
   rules = site.rules
@@ -74,6 +118,8 @@ fn passes_inspection(site: Plant, levels: [Int]) -> Bool {
     if a.is_dusty and -gauge < rules.dust_drop { return false }
     if link.flow == :forward and gauge < rules.set_flow_drop { return false }
     if link.flow == :backward and -gauge < rules.set_flow_drop { return false }
+    if not holds_its_air(rules, link, :forward, a, b, gauge) { return false }
+    if not holds_its_air(rules, link, :backward, b, a, -gauge) { return false }
     if a.grade == b.grade { continue }
 
     (cleaner, outflow) = if Int(a.grade) > Int(b.grade) { (a, gauge) } else { (b, -gauge) }
@@ -90,8 +136,13 @@ fn every_answer(site: Plant) -> List<[Int; 5]> {
     .filter(levels => passes_inspection(site, levels))
 }
 
-test "it agrees with trying every set of pressures" (sketch: Sketch) {
-  site = sketch.plant()
+test "it agrees with trying every set of pressures" (sketch: Sketch, seed: u64) {
+  var dice = random.new(seed)
+  expect_best_answer(sketch.plant())
+  expect_best_answer(with_airlocks(sketch.plant(), edit dice))
+}
+
+fn expect_best_answer(site: Plant) {
   answers = every_answer(site)
   expect (find_conflict(site) is not none) == answers.is_empty()
   :assigned(levels) = assign(site) else {
@@ -102,8 +153,13 @@ test "it agrees with trying every set of pressures" (sketch: Sketch) {
 
   expect passes_inspection(site, levels)
   usual = site.spaces.map(
-    space => Int(space.grade) * site.rules.grade_drop - Int(space.is_dusty) * site.rules.dust_drop
+    space => Int(space.grade) * site.rules.grade_drop - match space {
+      Space { is_dusty: true, .. } => site.rules.dust_drop
+      Space { airlock: some(:sink), .. } => site.rules.airlock_drop
+      else => 0
+    }
   )
+
   for other in answers {
     expect every at in 0..5 { levels[at] >= min(other[at], usual[at]) }
     if every at in 0..5 { other[at] >= min(levels[at], usual[at]) } {

@@ -125,6 +125,7 @@ fn explain(drawing: Plan, site: Plant, demand: Demand) -> Text {
         :keep_dirt_out => "{must} to keep dirt out."
         :hold_powder_in => "{must} to hold its powder in."
         :set_by_hand => "{must} for the flow you set."
+        :airlock_kind => "{must} for an airlock."
         :still_opens => "{low.name} can be only {-gap.size} Pa above {high.name}, or the {link.opening} won't open."
       }
     }
