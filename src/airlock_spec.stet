@@ -14,7 +14,8 @@ spec fn is_followed(after: Plant, link: Link, remedy: Remedy, position: Int, loc
   match remedy {
     :leave => after.links.get(position) == link
     :shut => true
-    :airlock(grade) => after.spaces.get(lock) == Space { grade, is_dusty: false, fixed: none }
+    :airlock(grade) => after.spaces.get(lock)
+        == Space { grade, is_dusty: false, fixed: none, airlock: :plain }
       and after.links.get(position) is some(near)
       and after.links.get(position + 1) is some(far)
       and near.first == link.first

@@ -50,7 +50,7 @@ pub fn apply(site: Plant, remedies: [Remedy]) -> Plant {
           flow: if link.flow == :forward { link.flow } else { none },
         })
 
-        spaces.push(Space { grade })
+        spaces.push(Space { grade, airlock: :plain })
       }
     }
   }

@@ -9,7 +9,7 @@ import ./document { Document }
 import ./grid { Direction, Edge, Place, Tile }
 import ./picture { Cell }
 import ./plan { Door, Plan, Purpose, Room, Route, Traffic }
-import ./plant { Flow, Grade, Opening, Pascals, outside }
+import ./plant { AirlockKind, Flow, Grade, Opening, Pascals, outside }
 import ./review { Review }
 import ./routes
 
@@ -26,6 +26,7 @@ pub type Mode =
 
 pub table Refusal     | message: Str {
   needs_room          | "Move the cursor into a room first."
+  needs_airlock       | "Only an airlock has a kind. Move into one, or press k to make a room one."
   needs_wall          | "Move the cursor onto a wall first."
   needs_door          | "Move the cursor onto a door or a hatch first."
   needs_step          | "Walk at least one step first, or press Esc."

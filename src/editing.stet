@@ -97,7 +97,17 @@ pub fn App.next_grade(edit self, step: Int) {
 
 pub fn App.next_purpose(edit self) {
   at = @room() else fail Refusal.needs_room
-  @change_room(at, room => room.purpose = Purpose.all[(Int(room.purpose) + 1) % Purpose.all.size])
+  @change_room(at, room => room = Room {
+    ..room,
+    purpose: Purpose.all[(Int(room.purpose) + 1) % Purpose.all.size],
+    kind: :plain,
+  })
+}
+
+pub fn App.next_kind(edit self) {
+  at = @room() else fail Refusal.needs_airlock
+  if @drawing().rooms[at].purpose is not :airlock { fail Refusal.needs_airlock }
+  @change_room(at, room => room.kind = AirlockKind.all[(Int(room.kind) + 1) % AirlockKind.all.size])
 }
 
 pub fn App.put_door(edit self, opening: Opening) {

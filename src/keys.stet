@@ -60,6 +60,7 @@ fn command(edit state: App, key: Key, has_shift: Bool) {
     :char('g') => state.next_grade(1)
     :char('G') => state.next_grade(-1)
     :char('k') => state.next_purpose()
+    :char('t') => state.next_kind()
     :char('d') => state.put_door(:door)
     :char('h') => state.put_door(:hatch)
     :char('f') => state.next_flow()

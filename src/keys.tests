@@ -2,7 +2,7 @@ import ./desk { Desk }
 import ./example
 import ./plan { Plan }
 import ./plan_format
-import ./plans { row_of }
+import ./plans { gowning_suite, row_of }
 import ./plant
 
 test "two rooms and a door are drawn from nothing" {
@@ -37,6 +37,29 @@ test "a pressure is fixed, refused and freed" {
     .contains("Type a whole number")
   expect user.press("\x1b").contains("fixed at -5 Pa")
   expect user.press("p\r").contains("R1: grade D, +10 Pa")
+}
+
+test "t goes round an airlock's kinds, and u goes back" {
+  var user = Desk(gowning_suite(:plain))
+  expect user.press("→→→→→→").contains("Gowning: grade D, plain airlock, +10 Pa")
+  expect user.press("t").contains("Gowning: grade D, cascade airlock, +10 Pa")
+  expect user.press("t").contains("Gowning: grade D, bubble airlock, +15 Pa")
+  expect user.press("t").contains("No pressures work")
+  expect user.press("u").contains("Gowning: grade D, bubble airlock, +15 Pa")
+  expect plan_format.decode(plan_format.encode(user.state.drawing())) == gowning_suite(:bubble)
+  expect user.press("tt").contains("plain airlock")
+}
+
+test "t changes nothing in another room, or at an airlock's wall" {
+  var user = Desk(gowning_suite(:bubble))
+  expect user.press(each("t", "→→→→→t", "→→→→→→→→→→→t")).contains("Only an airlock has a kind")
+  expect user.state.drawing() == gowning_suite(:bubble)
+}
+
+test "a room that k makes an airlock starts plain, whatever it was before" {
+  var user = Desk(gowning_suite(:bubble))
+  expect user.press("→→→→→→k").contains("Gowning: grade D, +10 Pa")
+  expect user.press("kk").contains("Gowning: grade D, plain airlock")
 }
 
 test "a flow is set each way, and then left free" {
@@ -78,6 +101,7 @@ test "a key that can't act says why, and changes nothing" {
   (key, notice) = each(
     ("g", "into a room"),
     ("e", "into a room"),
+    ("t", "Only an airlock has a kind"),
     ("d", "onto a wall"),
     ("a", "onto a door"),
     ("x", "to erase"),
@@ -138,7 +162,7 @@ test "the help fits a small terminal, and keys don't reach the drawing behind it
   expect user.press("q").contains("R1: grade D") and not user.session.has_quit()
 }
 
-const every_key = "←→↑↓←→↑↓←→↑↓\r\r\r\t\t\x7f\x1brecnpgGkdhfaxsmvXouU?5-"
+const every_key = "←→↑↓←→↑↓←→↑↓\r\r\r\t\t\x7f\x1brecnpgGktdhfaxsmvXouU?5-"
 
 test "no run of keys panics, its plan can be read back, and undo leads to the start" (
   choices: List<u8>,

@@ -1,10 +1,16 @@
 // The engineer's drawing, and the ways to change it.
 import ./grid { Edge, Tile }
-import ./plant { Flow, Grade, Link, Opening, Pascals, Plant, Rules, Space, outside }
+import ./plant { AirlockKind, Flow, Grade, Link, Opening, Pascals, Plant, Rules, Space, outside }
 
 pub type Purpose = ordinary | dusty | airlock
 
-pub data Room { name: Text, grade: Grade, purpose: Purpose = :ordinary, fixed: Pascals? = none }
+pub data Room {
+  name: Text,
+  grade: Grade,
+  purpose: Purpose = :ordinary,
+  fixed: Pascals? = none,
+  kind: AirlockKind = :plain,
+} where purpose is :airlock or kind is :plain, "only an airlock has a kind"
 
 // A door or a hatch. A forward flow goes right or down.
 pub data Door { opening: Opening = :door, flow: Flow? = none }
@@ -177,6 +183,7 @@ pub fn Plan.plant(self) -> Plant {
     space.grade == room.grade
       and space.is_dusty == (room.purpose is :dusty)
       and space.fixed == room.fixed
+      and space.airlock == if room.purpose is :airlock { room.kind } else { none }
   }
 
   // Each door has a link, from the room to its left or above it, so forward means the same in both.
@@ -193,6 +200,7 @@ pub fn Plan.plant(self) -> Plant {
       grade: room.grade,
       is_dusty: room.purpose is :dusty,
       fixed: room.fixed,
+      airlock: if room.purpose is :airlock { room.kind } else { none },
     }),
     links: @doors.map((edge, door) => @link_at(edge, door)),
     rules: @rules,

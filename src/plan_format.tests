@@ -1,5 +1,5 @@
 import ./example
-import ./plans { Stroke, drawn_by, right_of }
+import ./plans { Stroke, drawn_by, gowning_suite, right_of }
 
 test "a plan reads back as it was" (strokes: List<Stroke>, rules: Rules, name: Text) {
   var drawing = drawn_by(strokes)
@@ -18,6 +18,20 @@ test "a saved file keeps its meaning" {
     == Room { name: "Mill", grade: :c, purpose: :dusty, fixed: -10 }
   expect drawing.doors[right_of(0, 0)] == Door { opening: :hatch, flow: :backward }
   expect drawing.routes == [Route { traffic: :materials, path: [Tile(1, 0), Tile(0, 0)] }]
+}
+
+test "a plan from before there were kinds opens with plain airlocks" {
+  drawing = decode(
+    `{"rules":{"set_flow_drop":7},"rooms":[{"room":{"name":"Gowning","grade":"d","purpose":"airlock"},"tiles":[{"x":0,"y":0}]}],"doors":[],"routes":[]}`
+  )
+  expect drawing.rooms[1] == Room { name: "Gowning", grade: :d, purpose: :airlock, kind: :plain }
+  expect drawing.rules.airlock_drop == 5
+}
+
+test "a kind is saved by its name, and only an airlock may have one" {
+  saved = encode(gowning_suite(:sink))
+  expect decode(saved.replace(`"kind":"sink"`, `"kind":"bubble"`)) == gowning_suite(:bubble)
+  expect decode(saved.replace(`"purpose":"airlock"`, `"purpose":"dusty"`)) fails json.Error { .. }
 }
 
 fn edited(from: Str, to: Str) -> Plan { decode(encode(example.tablet_factory()).replace(from, to)) }

@@ -1,7 +1,7 @@
 // Builds plans for tests.
 import ./grid { Edge, Side, Tile }
 import ./plan { Door, Plan, Purpose, Room }
-import ./plant { Grade }
+import ./plant { AirlockKind, Grade }
 
 pub fn right_of(x: Int, y: Int) -> Edge { Edge { tile: Tile(x, y), side: :right } }
 pub fn below(x: Int, y: Int) -> Edge { Edge { tile: Tile(x, y), side: :bottom } }
@@ -20,10 +20,31 @@ pub fn row_of(grades: [Grade]) -> Plan {
   drawing
 }
 
+pub fn room(name: Str, grade: Grade) -> Room { Room { name, grade } }
+
+pub fn airlock(name: Str, grade: Grade, kind: AirlockKind) -> Room {
+  Room { name, grade, purpose: :airlock, kind }
+}
+
+// Returns rooms of three by three tiles in a row, with a door in the middle of each wall between.
+pub fn suite_of(rooms: [Room]) -> Plan {
+  var drawing = Plan()
+  for at, each in rooms {
+    drawing.add_room(each, grid.rectangle(Tile(3 * at, 0), Tile(3 * at + 2, 2)))
+    if at > 0 { drawing.put_door(right_of(3 * at - 1, 1), Door {}) }
+  }
+
+  drawing
+}
+
+pub fn gowning_suite(kind: AirlockKind) -> Plan {
+  suite_of([room("Lobby", :unclassified), airlock("Gowning", :d, kind), room("Corridor", :d)])
+}
+
 pub type Near = Int where 0 <= it <= 3
 
 pub type Stroke =
-  | room(Near, Near, Near, Near, Grade, Purpose)
+  | room(Near, Near, Near, Near, Grade, Purpose, AirlockKind)
   | erase(Near, Near)
   | extend(Near, Near, Near, Near)
   | door(Near, Near, Side, Door)
@@ -33,8 +54,8 @@ pub fn drawn_by(strokes: [Stroke]) -> Plan {
   var drawing = row_of([:d, :b])
   for stroke in strokes {
     match stroke {
-      :room(x, y, to_x, to_y, grade, purpose) => drawing.add_room(
-        Room { name: "R", grade, purpose },
+      :room(x, y, to_x, to_y, grade, purpose, kind) => drawing.add_room(
+        Room { name: "R", grade, purpose, kind: if purpose is :airlock { kind } else { :plain } },
         grid.rectangle(Tile(x, y), Tile(to_x, to_y)),
       )
       :erase(x, y) => drawing.give_tiles(plant.outside, [Tile(x, y)])

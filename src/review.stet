@@ -121,11 +121,18 @@ fn explain(drawing: Plan, site: Plant, demand: Demand) -> Text {
     :drop(at, flow) => {
       link = site.links[at]
       must = "{high.name} must be {gap.size} Pa above {low.name}"
+      kinds = [gap.high, gap.low]
+        .filter(
+          end => gap.size == site.rules.airlock_drop and pressures.kind_asks(site, link, flow, end)
+        )
+        .map(end => "{drawing.rooms[end].name} is a {drawing.rooms[end].kind}")
+        .join(" and ")
+      tie: Text = if kinds.is_empty() { "" } else { ", and because {kinds}" }
       match pressures.least_drop(site, link, flow).1 {
-        :keep_dirt_out => "{must} to keep dirt out."
-        :hold_powder_in => "{must} to hold its powder in."
-        :set_by_hand => "{must} for the flow you set."
-        :airlock_kind => "{must} for an airlock."
+        :keep_dirt_out => "{must} to keep dirt out{tie}."
+        :hold_powder_in => "{must} to hold its powder in{tie}."
+        :set_by_hand => "{must} for the flow you set{tie}."
+        :airlock_kind => "{must} because {kinds}."
         :still_opens => "{low.name} can be only {-gap.size} Pa above {high.name}, or the {link.opening} won't open."
       }
     }

@@ -3,7 +3,7 @@ import ./airlock_site
 import ./example
 import ./factories { factory }
 import ./plan { Door }
-import ./plans { Stroke, below, drawn_by, right_of, row_of }
+import ./plans { Stroke, airlock, below, drawn_by, gowning_suite, right_of, row_of, suite_of }
 
 fn texts(drawing: Plan) -> List<Text> { Review.of(drawing).findings.map(finding => finding.text) }
 
@@ -60,6 +60,32 @@ test "a flow that's set against the grades is a conflict" {
     "R2 must be 10 Pa above R1 to keep dirt out.",
     "R1 must be 5 Pa above R2 for the flow you set.",
   ]
+}
+
+test "a chain names the airlock whose kind is part of it" {
+  report = Review.of(gowning_suite(:sink))
+  expect report.verdict == :impossible(15)
+  expect report.findings[..2].all(finding => finding.place == :edge(right_of(2, 1)))
+  expect texts(gowning_suite(:sink))[..2] == [
+    "Gowning must be 10 Pa above Lobby to keep dirt out.",
+    "Lobby must be 5 Pa above Gowning because Gowning is a sink.",
+  ]
+}
+
+test "it names each kind that ties for the largest drop, and none that asks for less" {
+  var drawing = suite_of([airlock("In", :d, :bubble), airlock("Out", :d, :sink)])
+  for at in [1, 2] { drawing.change_room(at, room => room.fixed = 0) }
+  drawing.put_door(right_of(2, 1), Door { flow: :forward })
+  (drop, expected) = each(
+    (6, "In must be 6 Pa above Out because In is a bubble and Out is a sink."),
+    (
+      5,
+      "In must be 5 Pa above Out for the flow you set, and because In is a bubble and Out is a sink.",
+    ),
+    (4, "In must be 5 Pa above Out for the flow you set."),
+  )
+  drawing.rules.airlock_drop = drop
+  expect texts(drawing).has(expected)
 }
 
 test "dirty air in a dusty room and an airlock with one door get warnings" {

@@ -91,7 +91,8 @@ fn describe_cursor(state: App) -> Text {
   at = state.room() else return "Outside: grade U, 0 Pa"
   room = state.drawing().rooms[at]
   var text = "{room.name}: grade {room.grade.letter}"
-  if room.purpose is not :ordinary { text.add(", {room.purpose}") }
+  if room.purpose is :dusty { text.add(", dusty") }
+  if room.purpose is :airlock { text.add(", {room.kind} airlock") }
   if room.fixed is some(fixed) {
     text.add(", fixed at {signed(fixed)} Pa")
   } else if state.report().verdict is :assigned(levels) {
