@@ -3,7 +3,7 @@
 import random
 import ./grid { Edge, Tile }
 import ./plan { Door, Plan, Room, Route, Traffic }
-import ./plant { Flow, Grade, Opening, Pascals }
+import ./plant { AirlockKind, Flow, Grade, Opening, Pascals }
 
 // With a door in the middle of each wall, a room this many tiles across has space for any airlocks.
 const room_width = 5
@@ -39,6 +39,18 @@ pub fn factory(seed: u64) -> Plan {
   for _ in 0..dice.below(7) { drawing.routes.push(any_route(edit dice)) }
   drawing.rules.max_across_hatch = 15 + 5 * dice.below(4)
   drawing.rules.dusty_may_draw_dirt = dice.below(3) > 0
+  drawing
+}
+
+// Makes airlocks of about a third of the rooms.
+pub fn with_airlocks(take drawing: Plan, seed: u64) -> Plan {
+  var dice = random.new(~seed)
+  for at in 1..drawing.rooms.size {
+    kind = AirlockKind.all.get(dice.below(12)) else continue
+    drawing.change_room(at, room => room = Room { ..room, purpose: :airlock, kind })
+  }
+
+  drawing.rules.airlock_drop = 1 + dice.below(15)
   drawing
 }
 

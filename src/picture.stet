@@ -66,7 +66,7 @@ pub fn mark(kind: Kind) -> Run {
     :needs_airlock(_) => ("◆", :green)
     :beyond_airlock => ("✗", :red)
     :route_fault(_) => ("!", :yellow)
-    :warning => ("?", :magenta)
+    :warning(_) => ("?", :magenta)
   }
 
   Run { text, style: Style { color, bold: true, reverse: true } }
@@ -227,8 +227,8 @@ fn Picture.paint_mark(edit self, kind: Kind, place: Place) {
     :chain_door(_) => (0, 0)
     :route_fault(_) => if is_upright { (0, -1) } else { (-1, 0) }
     :needs_airlock(_) | :beyond_airlock => (1, 0)
-    :chain_limit | :warning if place is :tile(_) => (2, -1)
-    :chain_limit | :warning => if is_upright { (1, -1) } else { (2, 0) }
+    :chain_limit | :warning(_) if place is :tile(_) => (2, -1)
+    :chain_limit | :warning(_) => if is_upright { (1, -1) } else { (2, 0) }
   }
 
   run = mark(kind)

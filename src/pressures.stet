@@ -67,6 +67,20 @@ fn ends(link: Link, flow: Flow) -> (Size, Size) {
   }
 }
 
+// Returns whether the rules make air enter a space by one link and leave by another.
+pub fn passes_through(site: Plant, space: Size) -> Bool {
+  var entries = List<Size>(), exits = List<Size>()
+  for at, link in site.links {
+    for flow in Flow.all {
+      (from, to) = ends(link, flow)
+      if to == space and least_drop(site, link, flow).0 > 0 { entries.push(at) }
+      if from == space and least_drop(site, link, flow).0 > 0 { exits.push(at) }
+    }
+  }
+
+  entries.any(entry => exits.any(exit => exit != entry))
+}
+
 pub fn gap_of(site: Plant, demand: Demand) -> Gap {
   match demand {
     :drop(at, flow) => {

@@ -8,13 +8,15 @@ import ./plant { Flow, Grade, Plant }
 import ./pressures { Demand }
 import ./routes
 
+pub type Concern = dirty_air | door_count | no_way_through | weak_door
+
 pub type Kind =
   | needs_airlock(Grade)
   | beyond_airlock
   | chain_door(number: Size)  // Its place in the chain, from 1.
   | chain_limit
   | route_fault(routes.Fault)
-  | warning
+  | warning(Concern)
 
 pub data Finding { kind: Kind, place: Place, text: Text }
 
@@ -44,9 +46,15 @@ pub fn Review.of(drawing: Plan, standing: [Remedy] = []) -> Review {
   claim every finding in result.findings { is_no_false_skip(finding, drawing) }
 
   site = drawing.plant()
-  others = route_findings(drawing) + dirt_warnings(drawing, site) + airlock_warnings(drawing, site)
+  others = route_findings(drawing)
+    + dirt_warnings(drawing, site)
+    + airlock_warnings(drawing, site)
+    + cascade_warnings(drawing, site)
   match pressures.assign(site) {
-    :assigned(levels) => Review { verdict: :assigned(levels), findings: others }
+    :assigned(levels) => Review {
+      verdict: :assigned(levels),
+      findings: others + weak_door_warnings(drawing, site, levels),
+    }
     :conflict(chain) => Review {
       verdict: :impossible(chain.sum(demand => pressures.gap_of(site, demand).size)),
       findings: chain_findings(drawing, site, chain)
@@ -226,7 +234,7 @@ fn route_findings(drawing: Plan) -> List<Finding> {
 
 // The exception for dusty rooms lets dirt in, so the engineer is told wherever it's used.
 fn dirt_warnings(drawing: Plan, site: Plant) -> List<Finding> {
-  claim every finding in result { finding.kind is :warning }
+  claim every finding in result { finding.kind is :warning(_) }
 
   if not site.rules.dusty_may_draw_dirt { return [] }
   edges = drawing.doors.keys()
@@ -236,7 +244,7 @@ fn dirt_warnings(drawing: Plan, site: Plant) -> List<Finding> {
       (source, target) = (drawing.rooms[from], drawing.rooms[to])
       if target.purpose is :dusty and target.grade.cleanliness > source.grade.cleanliness {
         text = "To hold its powder in, {target.name} draws dirtier air from {source.name}."
-        findings.push(Finding { kind: :warning, place: :edge(edges[at]), text })
+        findings.push(Finding { kind: :warning(:dirty_air), place: :edge(edges[at]), text })
       }
     }
   }
@@ -245,7 +253,7 @@ fn dirt_warnings(drawing: Plan, site: Plant) -> List<Finding> {
 }
 
 fn airlock_warnings(drawing: Plan, site: Plant) -> List<Finding> {
-  claim every finding in result { finding.kind is :warning }
+  claim every finding in result { finding.kind is :warning(_) }
 
   var findings = List<Finding>()
   for at, room in drawing.rooms {
@@ -253,7 +261,45 @@ fn airlock_warnings(drawing: Plan, site: Plant) -> List<Finding> {
     count = site.links.count(link => link.first == at or link.second == at)
     if count == 2 { continue }
     text = "An airlock has two doors, but {room.name} has {count}."
-    findings.push(Finding { kind: :warning, place: place_of_room(drawing, at), text })
+    findings.push(Finding { kind: :warning(:door_count), place: place_of_room(drawing, at), text })
+  }
+
+  findings
+}
+
+fn cascade_warnings(drawing: Plan, site: Plant) -> List<Finding> {
+  claim every finding in result { finding.kind is :warning(_) }
+
+  var findings = List<Finding>()
+  for at, room in drawing.rooms {
+    if room.kind is not :cascade or pressures.passes_through(site, at) { continue }
+    text =
+      "The rules don't send air through {room.name}, a cascade. Set a flow, or choose another kind."
+    findings.push(Finding {
+      kind: :warning(:no_way_through),
+      place: place_of_room(drawing, at),
+      text,
+    })
+  }
+
+  findings
+}
+
+fn weak_door_warnings(drawing: Plan, site: Plant, levels: [Int]) -> List<Finding> {
+  claim every finding in result { finding.kind is :warning(_) }
+
+  edges = drawing.doors.keys()
+  least = site.rules.airlock_drop
+  var findings = List<Finding>()
+  for at, link in site.links {
+    if site.spaces[link.first].airlock is none and site.spaces[link.second].airlock is none {
+      continue
+    }
+
+    drop = (levels[link.first] - levels[link.second]).abs()
+    if drop >= least { continue }
+    text = "An airlock needs {least} Pa at each door, but {drawing.door_name(link)} has {drop}."
+    findings.push(Finding { kind: :warning(:weak_door), place: :edge(edges[at]), text })
   }
 
   findings

@@ -1,9 +1,9 @@
 import random
 import ./airlock_site
 import ./example
-import ./factories { factory }
+import ./factories { factory, with_airlocks }
 import ./plan { Door }
-import ./plans { Stroke, airlock, below, drawn_by, gowning_suite, right_of, row_of, suite_of }
+import ./plans { Stroke, airlock, below, drawn_by, gowning_suite, right_of, room, row_of, suite_of }
 
 fn texts(drawing: Plan) -> List<Text> { Review.of(drawing).findings.map(finding => finding.text) }
 
@@ -97,6 +97,100 @@ test "dirty air in a dusty room and an airlock with one door get warnings" {
     "To hold its powder in, R2 draws dirtier air from R1.",
     "An airlock has two doors, but R1 has 1.",
   ]
+}
+
+// Returns the rooms' pressures, and the kind and place of each flag.
+fn summary(drawing: Plan) -> (List<Int>, List<(Kind, Place)>) {
+  report = Review.of(drawing)
+  :assigned(levels) = report.verdict else panic("no pressures work")
+  (copy levels[1..], report.findings.map(finding => (finding.kind, finding.place)))
+}
+
+// These number the rooms of a suite from 1.
+fn weak_door_after(at: Int) -> (Kind, Place) {
+  (:warning(:weak_door), :edge(right_of(3 * at - 1, 1)))
+}
+
+fn no_way_through(at: Int) -> (Kind, Place) {
+  (:warning(:no_way_through), :tile(Tile(3 * at - 3, 0)))
+}
+
+test "a plain airlock's still door gets a warning, which a kind ends" {
+  expect summary(gowning_suite(:plain)) == ([0, 10, 10], [weak_door_after(2)])
+  expect texts(gowning_suite(:plain))
+    == ["An airlock needs 5 Pa at each door, but the door between Gowning and Corridor has 0."]
+  expect summary(gowning_suite(:cascade)) == ([0, 10, 15], [])
+  expect summary(gowning_suite(:bubble)) == ([0, 15, 10], [])
+}
+
+test "a cascade between like rooms gets a warning, until a flow is set out of it" {
+  var drawing = suite_of([room("One", :d), airlock("Lock", :d, :sink), room("Two", :d)])
+  expect summary(drawing) == ([10, 5, 10], [])
+  drawing.change_room(2, lock => lock.kind = :cascade)
+  expect summary(drawing) == ([15, 10, 15], [no_way_through(2)])
+  expect texts(drawing)
+    == ["The rules don't send air through Lock, a cascade. Set a flow, or choose another kind."]
+  drawing.put_door(right_of(5, 1), Door { flow: :forward })
+  expect summary(drawing) == ([20, 15, 10], [])
+}
+
+test "two cascades in a row need a flow between them, or a bubble in place of one" {
+  var drawing = suite_of([
+    room("Lobby", :unclassified),
+    airlock("First", :d, :cascade),
+    airlock("Second", :d, :cascade),
+    room("Corridor", :d),
+  ])
+  expect summary(drawing)
+    == ([0, 10, 10, 15], [no_way_through(2), no_way_through(3), weak_door_after(2)])
+  drawing.put_door(right_of(5, 1), Door { flow: :backward })
+  expect summary(drawing) == ([0, 10, 15, 20], [])
+  drawing.put_door(right_of(5, 1), Door {})
+  drawing.change_room(3, lock => lock.kind = :bubble)
+  expect summary(drawing) == ([0, 10, 15, 10], [])
+}
+
+test "air that has to go both ways at one door doesn't pass through a cascade" {
+  var drawing = suite_of([room("Lobby", :unclassified), airlock("Lock", :d, :cascade)])
+  drawing.put_door(right_of(2, 1), Door { flow: :forward })
+  expect Review.of(drawing).findings.any(finding => finding.kind is :warning(:no_way_through))
+}
+
+test "each airlock holds its air as its kind says, or has a warning" (seed: u64) {
+  drawing = with_airlocks(factory(seed), seed)
+  report = Review.of(drawing)
+  :assigned(levels) = report.verdict else {
+    expect not report.findings.any(finding => finding.kind is :warning(:weak_door))
+    return
+  }
+
+  least = drawing.rules.airlock_drop
+  var outflows = drawing.rooms.map(_ => List<Int>())
+  for edge, _ in drawing.doors {
+    (near, far) = drawing.rooms_beside(edge)
+    drop = levels[near] - levels[far]
+    outflows[near].push(drop)
+    outflows[far].push(-drop)
+    is_weak = drop.abs() < least and [near, far].any(at => drawing.rooms[at].purpose is :airlock)
+    expect Int(is_weak) == report.findings.count(
+      each => each.kind is :warning(:weak_door) and each.place == :edge(edge)
+    )
+  }
+
+  for at, lock in drawing.rooms {
+    blowing = outflows[at].count(drop => drop >= least)
+    drawing_in = outflows[at].count(drop => -drop >= least)
+    is_warned = report.findings.any(
+      each => each.kind is :warning(:no_way_through)
+        and drawing.room_at(each.place.near_tile()) == at
+    )
+    expect match lock.kind {
+      :plain => not is_warned
+      :bubble => not is_warned and blowing == outflows[at].size
+      :sink => not is_warned and drawing_in == outflows[at].size
+      :cascade => is_warned or (blowing > 0 and drawing_in > 0)
+    }
+  }
 }
 
 test "a conflict has doors and advice, and following the advice settles it" (
