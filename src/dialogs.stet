@@ -42,10 +42,13 @@ const help_text = """
   c    cut a rectangle away            a      build an airlock at a door
   g/G  make it cleaner / dirtier       x      erase this room or door
   k    ordinary, dusty or airlock      s / m  trace a staff / material route
-  n    name it                         v      show each route in turn
-  p    fix its pressure                X      erase the route that's shown
+  t    plain, cascade, bubble or sink  v      show each route in turn
+  n    name it                         X      erase the route that's shown
+  p    fix its pressure
 
   Grades, from dirty to clean: U D C B A. Pressures are in Pa above outside.
+  Air passes through a cascade (CAS), leaves a bubble (BUB) at every door,
+  and enters a sink (SNK). A plain airlock has no tag, and acts as any room.
 
   ► ▷  airflow at a door, a hatch      1 2 3  a chain of conflicting doors
   ■ □  still air, or no pressures      #      a room's limit in that chain

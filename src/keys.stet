@@ -101,6 +101,10 @@ fn hints_at_cursor(state: App) -> Str {
   }
 
   if state.wall() is not none { return "Arrows move, d door, h hatch" }
-  if state.room() is none { return "Arrows move, r new room" }
+  at = state.room() else return "Arrows move, r new room"
+  if state.drawing().rooms[at].purpose is :airlock {
+    return "t plain/cascade/bubble/sink, g grade, k ordinary, n name, p pressure, x erase"
+  }
+
   "r new room, g grade, k dusty/airlock, n name, p pressure, e extend, x erase"
 }

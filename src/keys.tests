@@ -162,6 +162,29 @@ test "the help fits a small terminal, and keys don't reach the drawing behind it
   expect user.press("q").contains("R1: grade D") and not user.session.has_quit()
 }
 
+test "the hints, the help and the rules cover airlocks, and fit a small terminal" {
+  var user = Desk(gowning_suite(:plain))
+  expect not user.press("").contains("cascade")
+  hinted = user.press("→→→→→→")
+  expect hinted.contains("t plain/cascade/bubble/sink") and hinted.contains("x erase")
+
+  help = user.press("?")
+  for words in [
+    "Arrows  move",
+    "t    plain, cascade",
+    "(CAS)",
+    "(BUB)",
+    "(SNK)",
+    "a route's fault",
+  ] {
+    expect help.contains(words)
+  }
+
+  rules = user.press("\x1bo")
+  expect rules.contains("Least drop at an airlock's door          5 Pa")
+  expect rules.contains("A dusty room may draw dirtier air         yes")
+}
+
 const every_key = "←→↑↓←→↑↓←→↑↓\r\r\r\t\t\x7f\x1brecnpgGktdhfaxsmvXouU?5-"
 
 test "no run of keys panics, its plan can be read back, and undo leads to the start" (

@@ -2,7 +2,7 @@
 import extra/tui { Color, Frame, Run, Style }
 import ./grid { Edge, Place, Side, Tile }
 import ./plan { Plan, Route }
-import ./plant { Grade, Opening, outside }
+import ./plant { AirlockKind, Grade, Opening, outside }
 import ./review { Kind, Review }
 import ./routes
 
@@ -42,6 +42,14 @@ table floor_color(grade: Grade) -> Color {
   :c            => :numbered(22)
   :b            => :numbered(24)
   :a            => :numbered(54)
+}
+
+// Three letters fit between the marks that a room of one tile may have at each side.
+table kind_tag(kind: AirlockKind) -> Str? {
+  :plain   => none
+  :cascade => "CAS"
+  :bubble  => "BUB"
+  :sink    => "SNK"
 }
 
 // `sign` is 1 if the air goes right or down, and 0 if it's still.
@@ -180,9 +188,7 @@ fn Picture.paint_labels(edit self, drawing: Plan, report: Review, tiles: [Tile])
 
   for at, (start, width) in widest {
     if at == outside { continue }
-    room = drawing.rooms[at]
-    lines = [short_name(room, width), grade_and_level(room, report, at, width)]
-    for row, line in lines {
+    for row, line in label(drawing.rooms[at], report, at, width) {
       text = tui.truncate(line, width)
       cell = start.moved((width - tui.display_width(text)) / 2, row)
       @put(cell, text, Style { ..floor_style(drawing, at), bold: row == 1 })
@@ -204,6 +210,14 @@ fn Picture.label_space(self, run: [Tile]) -> (Cell, Size)? {
   (Cell { column: left, row: corner.row + 1 }, right - left)
 }
 
+// An airlock's kind goes before its grade, or in place of its name if there's no space for both.
+fn label(room: plan.Room, report: Review, at: Size, width: Int) -> [Text; 2] {
+  level = grade_and_level(room, report, at, width)
+  tag = kind_tag(room.kind) else return [short_name(room, width), level]
+  if width < tile_width or "{tag} {level}".size > width { return [tag, level] }
+  [short_name(room, width), "{tag} {level}"]
+}
+
 fn short_name(room: plan.Room, width: Int) -> Text {
   if room.purpose is :airlock and tui.display_width(room.name) > width { "Lock" } else { room.name }
 }
@@ -212,7 +226,12 @@ fn short_name(room: plan.Room, width: Int) -> Text {
 fn grade_and_level(room: plan.Room, report: Review, at: Size, width: Int) -> Text {
   :assigned(levels) = report.verdict else return room.grade.letter
   both = "{room.grade.letter} {signed(levels[at])}"
-  if both.size <= width { both } else { signed(levels[at]) }
+  if both.size <= width { return both }
+  if room.purpose is :airlock and both.size == width + 1 {
+    both.replace(" ", "")
+  } else {
+    signed(levels[at])
+  }
 }
 
 pub fn signed(pascals: Int) -> Text {

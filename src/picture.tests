@@ -2,8 +2,8 @@ import extra/term_ui as ui
 import ./example
 import ./factories { factory }
 import ./plan { Door }
-import ./plans { Stroke, below, drawn_by, right_of, row_of }
-import ./plant { Flow }
+import ./plans { Stroke, airlock, below, drawn_by, right_of, row_of }
+import ./plant { AirlockKind, Flow }
 
 fn painted(drawing: Plan, size: (Int, Int), route: Route? = none) -> Picture {
   Picture(size, Cell { column: 0, row: 0 }, drawing, Review.of(drawing), route)
@@ -48,6 +48,34 @@ test "each door and hatch points the way that its air flows" {
     │           ◁           ▷           □           │
     └──▼─────▽──┴───────────┴───────────┴───────────┘
     """
+}
+
+// Returns an airlock of each kind in a row, each this many tiles wide.
+fn each_kind(width: Int) -> Plan {
+  var drawing = Plan()
+  for at, kind in AirlockKind.all {
+    tiles = grid.rectangle(Tile(at * width, 0), Tile(at * width + width - 1, 0))
+    drawing.add_room(airlock("Gowning", :d, kind), tiles)
+  }
+
+  drawing
+}
+
+test "an airlock shows its kind beside its grade and pressure" {
+  expect painted(each_kind(2), (49, 3)).frame.text().lines()[2]
+    == "│   D +10   │ CAS D +10 │ BUB D +10 │ SNK D +5  │"
+}
+
+test "an airlock of one tile shows them too, whatever marks it has" {
+  var drawing = each_kind(1)
+  drawing.put_door(right_of(0, 0), Door {})
+  drawing.change_room(3, room => room.fixed = 100)
+  expect painted(drawing, (25, 3)).frame.text().lines()[1..]
+    == ["│Lock?│?CAS?│ BUB?│ SNK?│", "│D +10■D +10│D+100│D +5 │"]
+
+  drawing.put_door(right_of(2, 0), Door { flow: :backward })
+  expect painted(drawing, (25, 3)).frame.text().lines()[1..]
+    == ["│Lock?│ CAS?│ BUB?│ SNK?│", "│  D  ■  D  │  D  1✗ D  │"]
 }
 
 test "a highlight covers its tiles, and may run off the screen" {
@@ -222,8 +250,13 @@ test "wherever the screen ends, a room in view is labeled, and no pressure reads
     var number = ""
     for column, symbol in "{line} ".char_list() {
       y = (top + row).floor_div(3)
-      if symbol == 'R' {
-        named.add(drawing.room_at(Tile((left + column).floor_div(6), y)))
+      under = drawing.room_at(Tile((left + column).floor_div(6), y))
+      if symbol == 'R' { named.add(under) }
+
+      // An airlock's kind may take the place of its name. These are the middle letters of the tags.
+      if (top + row).floor_mod(3) == 1 and symbol is 'A' | 'U' | 'N' {
+        expect symbol == "-AUN".char_list()[Int(drawing.rooms[under].kind)]
+        named.add(under)
       }
 
       if (top + row).floor_mod(3) != 2 { continue }
