@@ -1,6 +1,6 @@
 import random
 import ./plant { Rules }
-import ./plants { Sketch, door, dusty, plant_of, room, strained_plant }
+import ./plants { Sketch, airlock, door, dusty, plant_of, room, strained_plant, with_airlocks }
 
 expect grades_between(:d, :d) == [:d]
 expect grades_between(:d, :c) == [:c, :d]
@@ -41,6 +41,12 @@ test "no airlock makes up for weak air handling, but other conflicts still get t
 test "a door isn't removed where two airlocks of other grades would keep it" {
   rooms = [Space { grade: :unclassified, fixed: 20 }, room(:c), Space { grade: :a, fixed: 10 }]
   expect advise(plant_of(rooms, [door(1, 2), door(2, 3)])) == [:airlock(:c), :airlock(:a)]
+}
+
+test "nor where airlocks beside a bubble would keep it" {
+  rooms = [airlock(:d, :bubble), Space { grade: :c, fixed: 5 }]
+  site = plant_of(rooms, [door(0, 1), door(1, 2)], Rules { airlock_drop: 10, max_across_door: 10 })
+  expect advise(site) == [:airlock(:unclassified), :airlock(:d)]
 }
 
 test "two airlocks aren't advised if each is needed only for the other" {
@@ -87,6 +93,12 @@ test "if one airlock is enough, no more is advised" (sketch: Sketch) {
   }
 }
 
+// Returns each plant twice, the second time with airlocks of all kinds drawn in it.
+fn strained_plants(edit dice: random.Rng, count: Size) -> List<Plant> {
+  plants = List.filled_by(count, _ => strained_plant(edit dice))
+  plants + plants.map(site => with_airlocks(site, edit dice))
+}
+
 // Tries each grade of airlock, and none, at each of `doors`. They're shut in `remedies`.
 fn can_keep(site: Plant, remedies: [Remedy], doors: [Size]) -> Bool {
   if not can_be_assigned(site, remedies) { return false }
@@ -98,8 +110,7 @@ fn can_keep(site: Plant, remedies: [Remedy], doors: [Size]) -> Bool {
 
 test "a door is removed only if no airlocks could keep it beside the doors that stay" (seed: u64) {
   var dice = random.new(seed)
-  for _ in 0..10 {
-    site = strained_plant(edit dice)
+  for site in strained_plants(edit dice, 10) {
     remedies = advise(site)
     kept = List.filled_by(remedies.size, at => Size(at)).filter(at => remedies[at] is not :shut)
     for at, remedy in remedies {
@@ -112,8 +123,7 @@ test "a door is removed only if no airlocks could keep it beside the doors that 
 
 test "no lesser part of the advice is enough, whatever advice was standing" (seed: u64) {
   var dice = random.new(seed)
-  for _ in 0..50 {
-    site = strained_plant(edit dice)
+  for site in strained_plants(edit dice, 50) {
     standing = List.filled_by(site.links.size, at => if dice.below(3) == 0 {
       Remedy.shut
     } else {

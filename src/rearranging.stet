@@ -3,7 +3,8 @@
 // There's no need to try every set of them. A link's first resort allows all the pressures that any
 // remedy does, except for some high ones, and each later resort trades low pressures for higher
 // ones. So once every link of a conflict has a resort, only the one at its top can help by moving
-// on to the next, and none ever has to go back.
+// on to the next, and none ever has to go back. Airlocks' kinds break that order, so
+// `try_each_way` deals with them.
 part of airlocks
 
 // An airlock of the cleaner grade has to be above the dirtier room, which may leave it no headroom.
@@ -40,20 +41,67 @@ fn from_the_top(site: Plant, chain: [Demand]) -> List<Demand>? {
   none
 }
 
+// If it's stuck, it would be just as stuck whatever the other links had.
+type Attempt = settled(List<Remedy>) | stuck(links: Set<Size>)
+
+// Moves the links that may change through their resorts.
+fn try_resorts(site: Plant, remedies: [Remedy], may_change: fn(Size) -> Bool) -> Attempt {
+  proved require remedies.size == site.links.size
+  claim if result is :settled(found) { found.size == site.links.size and settles(site, found) }
+
+  var trial = copy remedies, tried = List.filled(remedies.size, 0), to_blame = Set<Size>()
+  while pressures.find_conflict(apply(site, trial)) is some(chain) {
+    links = original_links(trial, chain)
+    at = links.filter(at => may_change(at) and tried[at] == 0).first() else {
+      to_blame.extend(links)
+      top = from_the_top(apply(site, trial), chain) else return :stuck(to_blame)
+      original_links(trial, top)[0]
+    }
+
+    if not may_change(at) { return :stuck(to_blame) }
+    trial[at] = resorts(site, site.links[at]).get(tried[at]) else return :stuck(to_blame)
+    tried[at] += 1
+  }
+
+  :settled(trial)
+}
+
+fn is_beside_a_kind(site: Plant, link: Link) -> Bool {
+  [link.first, link.second].any(end => (site.spaces[end].airlock else :plain) is not :plain)
+}
+
+// Beside a cascade, a bubble or a sink, no resort allows all that the others do. So such a link is
+// left as it is until it's to blame, and then each of its resorts is tried in turn.
+fn try_each_way(site: Plant, remedies: [Remedy], is_open: [Bool]) -> Attempt {
+  proved require remedies.size == site.links.size
+  claim if result is :settled(found) { found.size == site.links.size and settles(site, found) }
+
+  attempt =
+    try_resorts(site, remedies, at => is_open[at] and not is_beside_a_kind(site, site.links[at]))
+  :stuck(suspects) = attempt else return attempt
+  at = suspects.keys().first_where(at => is_open[at] and is_beside_a_kind(site, site.links[at]))
+    else return attempt
+
+  var still_open = copy is_open, to_blame = Set<Size>()
+  still_open[at] = false
+  for remedy in Set.of(resorts(site, site.links[at])) {
+    outcome = try_each_way(site, changed(remedies, at, remedy), still_open)
+    if outcome is :stuck(links) and links.has(at) {
+      to_blame.add_all(links)
+    } else {
+      return outcome
+    }
+  }
+
+  :stuck(to_blame)
+}
+
 // Settles the plant by adding, regrading or dropping airlocks at the links that may change. Returns
 // none if that can't be done.
 fn rearranged(site: Plant, remedies: [Remedy], may_change: fn(Size) -> Bool) -> List<Remedy>? {
   proved require remedies.size == site.links.size
   claim if result is some(found) { found.size == site.links.size and settles(site, found) }
 
-  var trial = copy remedies, tried = List.filled(remedies.size, 0)
-  while pressures.find_conflict(apply(site, trial)) is some(chain) {
-    untried = original_links(trial, chain).filter(at => may_change(at) and tried[at] == 0)
-    at = untried.first() else original_links(trial, try from_the_top(apply(site, trial), chain))[0]
-    if not may_change(at) { return none }
-    trial[at] = try resorts(site, site.links[at]).get(tried[at])
-    tried[at] += 1
-  }
-
-  trial
+  is_open = List.filled_by(remedies.size, at => may_change(at))
+  if try_each_way(site, remedies, is_open) is :settled(found) { found } else { none }
 }
