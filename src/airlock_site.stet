@@ -3,7 +3,7 @@ part airlock_site_spec
 
 import ./grid { Edge, Tile }
 import ./plan { Door, Plan, Room }
-import ./plant { Flow }
+import ./plant { AirlockKind, Flow, Grade }
 import ./routes
 
 fn flow_out_of(tile: Tile, edge: Edge) -> Flow {
@@ -12,10 +12,17 @@ fn flow_out_of(tile: Tile, edge: Edge) -> Flow {
 
 // Makes an airlock of `tile`, which is beside the door, with a second door to `inner`. Returns none
 // if that would cut the room in two, or take another door from it.
-fn build_on(drawing: Plan, edge: Edge, grade: plant.Grade, tile: Tile, inner: Tile) -> Plan? {
+fn build_on(
+  drawing: Plan,
+  edge: Edge,
+  grade: Grade,
+  kind: AirlockKind,
+  tile: Tile,
+  inner: Tile,
+) -> Plan? {
   proved require tile == edge.tile or tile == edge.far_tile()
   proved require tile.touches(inner)
-  claim if result is some(built) { has_new_airlock(drawing, built, grade, tile) }
+  claim if result is some(built) { has_new_airlock(drawing, built, grade, kind, tile) }
   claim if result is some(built) {
     has_two_doors(drawing, built, edge, tile, Edge.between(tile, inner))
   }
@@ -27,7 +34,7 @@ fn build_on(drawing: Plan, edge: Edge, grade: plant.Grade, tile: Tile, inner: Ti
   }
 
   var built = copy drawing
-  airlock = Room { name: drawing.unused_name("Airlock"), grade, purpose: :airlock }
+  airlock = Room { name: drawing.unused_name("Airlock"), grade, purpose: :airlock, kind }
   if not built.split_off(airlock, tile) { return none }
 
   inner_edge = Edge.between(tile, inner)
@@ -47,13 +54,13 @@ fn route_flag_count(drawing: Plan) -> Int {
 
 // Returns the plan with an airlock of one tile at this door, or none if neither side has room. It
 // goes where it troubles the routes least, and then where its doors face each other.
-pub fn build(drawing: Plan, edge: Edge, grade: plant.Grade) -> Plan? {
-  claim if result is some(built) { is_built(drawing, built, edge, grade) }
+pub fn build(drawing: Plan, edge: Edge, grade: Grade, kind: AirlockKind) -> Plan? {
+  claim if result is some(built) { is_built(drawing, built, edge, grade, kind) }
 
   var choices = List<(Plan, Bool)>()
   for (tile, across) in [(edge.tile, edge.far_tile()), (edge.far_tile(), edge.tile)] {
     for inner in tile.neighbors() {
-      built = build_on(drawing, edge, grade, tile, inner) else continue
+      built = build_on(drawing, edge, grade, kind, tile, inner) else continue
       choices.push((built, inner.x != across.x and inner.y != across.y))
     }
   }

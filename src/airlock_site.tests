@@ -4,9 +4,9 @@ import ./plans { Stroke, below, drawn_by, right_of, row_of }
 import ./pressures
 
 test "an airlock's doors face each other" {
-  built = build(row_of([:d, :b]), right_of(1, 0), :c) else panic("there's room")
+  built = build(row_of([:d, :b]), right_of(1, 0), :c, :cascade) else panic("there's room")
   expect built.rooms[built.room_at(Tile(1, 0))]
-    == Room { name: "Airlock 1", grade: :c, purpose: :airlock }
+    == Room { name: "Airlock 1", grade: :c, purpose: :airlock, kind: :cascade }
   expect built.doors.keys() == [right_of(1, 0), right_of(0, 0)]
 }
 
@@ -17,7 +17,7 @@ test "it bends to follow a route, and its grade mends the skip" {
     path: [Tile(1, 1), Tile(1, 0), Tile(2, 0), Tile(2, 1)],
   })
 
-  built = build(drawing, right_of(1, 0), :c) else panic("there's room")
+  built = build(drawing, right_of(1, 0), :c, :plain) else panic("there's room")
   expect built.doors.has(below(1, 0))
   expect route_flag_count(drawing) == 1 and route_flag_count(built) == 0
 }
@@ -27,7 +27,7 @@ test "it doesn't take a whole room or another door" {
   drawing.add_room(Room { name: "Booth", grade: :d }, [Tile(2, 0)])
   drawing.put_door(right_of(1, 0), Door {})
   drawing.put_door(below(1, -1), Door {})
-  expect build(drawing, right_of(1, 0), :d) is none
+  expect build(drawing, right_of(1, 0), :d, :plain) is none
 }
 
 test "it's refused only if neither side has a tile to spare" (strokes: List<Stroke>) {
@@ -42,20 +42,21 @@ test "it's refused only if neither side has a tile to spare" (strokes: List<Stro
         and tile.neighbors().any(next => drawing.room_at(next) == drawing.room_at(tile))
     })
 
-    expect (build(drawing, edge, :d) is not none) == has_room
+    expect (build(drawing, edge, :d, :plain) is not none) == has_room
   }
 }
 
 test "the airlock that's built works like the one that was advised" (
   strokes: List<Stroke>,
-  grade: plant.Grade,
+  grade: Grade,
+  kind: AirlockKind,
 ) {
   drawing = drawn_by(strokes)
   edges = drawing.doors.keys()
   for edge in edges {
-    built = build(drawing, edge, grade) else continue
+    built = build(drawing, edge, grade, kind) else continue
     remedies =
-      edges.map(other => if other == edge { airlocks.Remedy.airlock(grade) } else { :leave })
+      edges.map(other => if other == edge { airlocks.Remedy.airlock(grade, kind) } else { :leave })
     advised = airlocks.apply(drawing.plant(), remedies)
     expect built.plant().spaces == advised.spaces
     expect door_gaps(built.plant()) == door_gaps(advised)

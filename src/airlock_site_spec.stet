@@ -11,11 +11,18 @@ spec fn leads_in(door: Door, edge: Edge, tile: Tile) -> Bool {
 }
 
 // `tile` has become the last room, and no other tile or room has changed.
-spec fn has_new_airlock(before: Plan, after: Plan, grade: plant.Grade, tile: Tile) -> Bool {
+spec fn has_new_airlock(
+  before: Plan,
+  after: Plan,
+  grade: Grade,
+  kind: AirlockKind,
+  tile: Tile,
+) -> Bool {
   after.rooms.size == before.rooms.size + 1
     and before.rooms.is_prefix_of(after.rooms)
     and after.rooms[before.rooms.size] is Room { purpose: :airlock, fixed: none, .. }
     and after.rooms[before.rooms.size].grade == grade
+    and after.rooms[before.rooms.size].kind == kind
     and after.floor.get(tile) == before.rooms.size
     and (every other: Tile {
       other == tile or after.floor.get(other) == before.floor.get(other)
@@ -50,9 +57,15 @@ spec fn has_two_doors(before: Plan, after: Plan, edge: Edge, tile: Tile, inner_e
     }
 }
 
-pub spec fn is_built(before: Plan, after: Plan, edge: Edge, grade: plant.Grade) -> Bool {
+pub spec fn is_built(
+  before: Plan,
+  after: Plan,
+  edge: Edge,
+  grade: Grade,
+  kind: AirlockKind,
+) -> Bool {
   any tile: Tile {
-    has_new_airlock(before, after, grade, tile)
+    has_new_airlock(before, after, grade, kind, tile)
       and any inner_edge: Edge { has_two_doors(before, after, edge, tile, inner_edge) }
   }
 }

@@ -1,7 +1,9 @@
 // What it means to follow advice. This calls none of the code that it judges.
 part of airlocks
 
-spec fn airlock_count(remedies: [Remedy]) -> Int { remedies.count(remedy => remedy is :airlock(_)) }
+spec fn airlock_count(remedies: [Remedy]) -> Int {
+  remedies.count(remedy => remedy is :airlock(_, _))
+}
 
 // A link that's shut goes, and one with an airlock becomes two.
 spec fn link_count(remedies: [Remedy]) -> Int {
@@ -14,8 +16,8 @@ spec fn is_followed(after: Plant, link: Link, remedy: Remedy, position: Int, loc
   match remedy {
     :leave => after.links.get(position) == link
     :shut => true
-    :airlock(grade) => after.spaces.get(lock)
-        == Space { grade, is_dusty: false, fixed: none, airlock: :plain }
+    :airlock(grade, kind) => after.spaces.get(lock)
+        == Space { grade, is_dusty: false, fixed: none, airlock: kind }
       and after.links.get(position) is some(near)
       and after.links.get(position + 1) is some(far)
       and near.first == link.first

@@ -1,14 +1,15 @@
 // Works out which doors need an airlock to settle a plant's conflicts.
 //
 // An airlock is an ordinary room that isn't dusty, and follows the ordinary rules. It helps because
-// it can be above both its neighbors, below both, or share a large drop between its two doors.
+// it can be above both its neighbors, below both, or share a large drop between its two doors. A
+// kind only adds to the rules, so the search uses plain airlocks, and they get their kinds last.
 part airlock_spec, rearranging
 
-import ./plant { Grade, Link, Pascals, Plant, Space, outside }
+import ./plant { AirlockKind, Grade, Link, Pascals, Plant, Space, outside }
 import ./pressures { Demand, can_work }
 
 // `shut` is for a link where no airlock was found to help.
-pub type Remedy = leave | airlock(Grade) | shut
+pub type Remedy = leave | airlock(Grade, AirlockKind) | shut
 
 // Returns the grades that an airlock between two rooms may have, best first. A grade in between
 // also mends a route's skip, and otherwise an airlock is usually as clean as its cleaner side.
@@ -37,7 +38,7 @@ pub fn apply(site: Plant, remedies: [Remedy]) -> Plant {
     match remedies[at] {
       :leave => links.push(link)
       :shut => {}
-      :airlock(grade) => {
+      :airlock(grade, kind) => {
         links.push(Link {
           ..link,
           second: spaces.size,
@@ -50,7 +51,7 @@ pub fn apply(site: Plant, remedies: [Remedy]) -> Plant {
           flow: if link.flow == :forward { link.flow } else { none },
         })
 
-        spaces.push(Space { grade, airlock: :plain })
+        spaces.push(Space { grade, airlock: kind })
       }
     }
   }
@@ -71,7 +72,7 @@ fn original_links(remedies: [Remedy], chain: [Demand]) -> List<Size> {
     match remedy {
       :leave => origins.push(at)
       :shut => {}
-      :airlock(_) => origins.extend([at, at])
+      :airlock(_, _) => origins.extend([at, at])
     }
   }
 
@@ -81,7 +82,7 @@ fn original_links(remedies: [Remedy], chain: [Demand]) -> List<Size> {
 fn airlocks_for(site: Plant, at: Size) -> List<Remedy> {
   link = site.links[at]
   grades_between(site.spaces[link.first].grade, site.spaces[link.second].grade)
-    .map(grade => Remedy.airlock(grade))
+    .map(grade => Remedy.airlock(grade, :plain))
 }
 
 fn changed(remedies: [Remedy], at: Size, remedy: Remedy) -> List<Remedy> {
@@ -125,7 +126,7 @@ fn next_remedy(site: Plant, remedies: [Remedy], chain: [Size]) -> (Size, Remedy)
 fn milder_than(site: Plant, at: Size, remedy: Remedy) -> List<Remedy> {
   match remedy {
     :leave => []
-    :airlock(_) => [:leave]
+    :airlock(_, _) => [:leave]
     :shut => [Remedy.leave] + airlocks_for(site, at)
   }
 }
@@ -186,21 +187,56 @@ fn search(site: Plant) -> List<Remedy> {
   remedies
 }
 
+// Returns the first kind that works for an airlock at one link, beside the other `remedies`. A
+// cascade works only if the rules would send air through it.
+pub fn first_working_kind(site: Plant, remedies: [Remedy], at: Size, grade: Grade) -> AirlockKind? {
+  require at < remedies.size and remedies.size == site.links.size
+  claim if result is some(kind) {
+    settles(site, remedies.with_item_at(at, :airlock(grade, kind)))
+  }
+
+  alone = Plant { spaces: site.spaces, links: [site.links[at]], rules: site.rules }
+  is_through = pressures.passes_through(apply(alone, [:airlock(grade, :cascade)]), site.spaces.size)
+  for kind in [AirlockKind.cascade, :bubble, :sink] {
+    if kind is :cascade and not is_through { continue }
+    if settles(site, changed(remedies, at, :airlock(grade, kind))) { return kind }
+  }
+
+  none
+}
+
+// Gives a kind to each airlock that isn't in `kept`. Later kinds only rule more out, so none of
+// them can make an earlier choice the wrong one.
+fn choose_kinds(site: Plant, edit remedies: List<Remedy>, kept: [Remedy]) {
+  proved require remedies.size == site.links.size and settles(site, remedies)
+  claim remedies.size == site.links.size and settles(site, remedies)
+
+  for at in 0..site.links.size {
+    :airlock(grade, _) = remedies[at] else continue
+    if kept.get(at) is some(:airlock(_, _)) { continue }
+    kind = first_working_kind(site, remedies, at, grade) else continue
+    remedies[at] = :airlock(grade, kind)
+  }
+}
+
 // Returns a remedy for each link. Together they leave no conflict, and each is needed, though
-// another set might be smaller. It starts from the `standing` advice if that's enough.
+// another set might be smaller. It starts from the `standing` advice if that's enough, and then
+// keeps its kinds.
 pub fn advise(site: Plant, standing: [Remedy] = []) -> List<Remedy> {
   claim result.size == site.links.size and settles(site, result) and can_work(apply(site, result))
   claim every at, remedy in result {
     if remedy is not :leave { not settles(site, result.with_item_at(at, :leave)) }
   }
 
-  var remedies = if standing.size == site.links.size and settles(site, standing) {
-    copy standing
-  } else {
-    search(site)
-  }
-
+  stands = standing.size == site.links.size and settles(site, standing)
+  var remedies = if stands { copy standing } else { search(site) }
   drop_needless(site, edit remedies)
-  ease(site, edit remedies)
-  remedies
+
+  // Easing may put an airlock where a link was shut, and that needs a kind too.
+  loop {
+    choose_kinds(site, edit remedies, kept: if stands { standing } else { [] })
+    chosen = copy remedies
+    ease(site, edit remedies)
+    if remedies == chosen { return remedies }
+  }
 }

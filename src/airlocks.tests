@@ -12,41 +12,44 @@ test "a plant that works needs nothing" {
 
 test "two dusty rooms get an airlock that blows into both" {
   site = plant_of([dusty(:d), dusty(:d)], [door(1, 2)])
-  expect advise(site) == [:airlock(:d)]
+  expect advise(site) == [:airlock(:d, :bubble)]
   expect pressures.assign(apply(site, advise(site))) == :assigned([0, 0, 0, 10])
 }
 
 test "the airlock goes on the shortcut" {
   site = plant_of([room(:d), room(:c), room(:b)], [door(0, 1), door(1, 2), door(3, 0), door(2, 3)])
-  expect advise(site) == [:leave, :leave, :airlock(:c), :leave]
+  expect advise(site) == [:leave, :leave, :airlock(:c, :cascade), :leave]
 }
 
 test "one chain can need two airlocks" {
   rooms = [room(:d), Space { grade: :c, fixed: 80 }]
-  expect advise(plant_of(rooms, [door(0, 1), door(1, 2)])) == [:airlock(:d), :airlock(:c)]
+  expect advise(plant_of(rooms, [door(0, 1), door(1, 2)]))
+    == [:airlock(:d, :cascade), :airlock(:c, :cascade)]
 }
 
 test "an airlock below both its neighbors protects a room that can't be raised enough" {
   site = plant_of([room(:d)], [door(0, 1)], Rules { highest: 9 })
-  expect advise(site) == [:airlock(:unclassified)]
-  expect pressures.assign(apply(site, advise(site))) == :assigned([0, 9, -1])
+  expect advise(site) == [:airlock(:unclassified, :sink)]
+  expect pressures.assign(apply(site, advise(site))) == :assigned([0, 9, -5])
+  expect pressures.assign(apply(site, [:airlock(:unclassified, :plain)])) == :assigned([0, 9, -1])
 }
 
 test "no airlock makes up for weak air handling, but other conflicts still get theirs" {
   rooms = [room(:d), dusty(:unclassified), dusty(:unclassified)]
   site = plant_of(rooms, [door(0, 1), door(2, 3)], Rules { highest: 9, lowest: 0, dust_drop: 5 })
-  expect advise(site) == [:shut, :airlock(:unclassified)]
+  expect advise(site) == [:shut, :airlock(:unclassified, :bubble)]
 }
 
 test "a door isn't removed where two airlocks of other grades would keep it" {
   rooms = [Space { grade: :unclassified, fixed: 20 }, room(:c), Space { grade: :a, fixed: 10 }]
-  expect advise(plant_of(rooms, [door(1, 2), door(2, 3)])) == [:airlock(:c), :airlock(:a)]
+  expect advise(plant_of(rooms, [door(1, 2), door(2, 3)]))
+    == [:airlock(:c, :bubble), :airlock(:a, :bubble)]
 }
 
 test "nor where airlocks beside a bubble would keep it" {
   rooms = [airlock(:d, :bubble), Space { grade: :c, fixed: 5 }]
   site = plant_of(rooms, [door(0, 1), door(1, 2)], Rules { airlock_drop: 10, max_across_door: 10 })
-  expect advise(site) == [:airlock(:unclassified), :airlock(:d)]
+  expect advise(site) == [:airlock(:unclassified, :plain), :airlock(:d, :sink)]
 }
 
 test "two airlocks aren't advised if each is needed only for the other" {
@@ -61,9 +64,10 @@ fn can_be_assigned(site: Plant, remedies: [Remedy]) -> Bool {
 
 test "standing advice is kept only as far as it's needed, and only if it's enough" {
   site = plant_of([dusty(:d), dusty(:c)], [door(0, 1), door(1, 2)])
-  expect advise(site) == [:leave, :airlock(:c)]
-  expect advise(site, [:airlock(:d), :airlock(:d)]) == [:leave, :airlock(:d)]
-  expect advise(site, [:airlock(:d), :leave]) == advise(site)
+  expect advise(site) == [:leave, :airlock(:c, :bubble)]
+  expect advise(site, [:airlock(:d, :plain), :airlock(:d, :plain)])
+    == [:leave, :airlock(:d, :plain)]
+  expect advise(site, [:airlock(:d, :plain), :leave]) == advise(site)
 }
 
 test "the remedies settle the plant, and each is needed" (sketch: Sketch) {
@@ -88,7 +92,7 @@ test "if one airlock is enough, no more is advised" (sketch: Sketch) {
   advised = advise(site).filter(remedy => remedy is not :leave)
   for at in 0..site.links.size {
     if airlocks_for(site, at).any(one => can_be_assigned(site, changed(as_drawn, at, one))) {
-      expect advised is [] | [:airlock(_)]
+      expect advised is [] | [:airlock(_, _)]
     }
   }
 }
@@ -103,7 +107,7 @@ fn strained_plants(edit dice: random.Rng, count: Size) -> List<Plant> {
 fn can_keep(site: Plant, remedies: [Remedy], doors: [Size]) -> Bool {
   if not can_be_assigned(site, remedies) { return false }
   at = doors.first() else return true
-  ([Remedy.leave] + Grade.all.map(grade => Remedy.airlock(grade))).any(
+  ([Remedy.leave] + Grade.all.map(grade => Remedy.airlock(grade, :plain))).any(
     remedy => can_keep(site, changed(remedies, at, remedy), doors[1..])
   )
 }
@@ -121,16 +125,21 @@ test "a door is removed only if no airlocks could keep it beside the doors that 
   }
 }
 
+// Half of the time, its airlocks are all plain.
+fn any_advice(site: Plant, edit dice: random.Rng) -> List<Remedy> {
+  kind_count = if dice.below(2) == 0 { 1 } else { AirlockKind.all.size }
+  site.links.map(link => if dice.below(3) == 0 {
+    Remedy.shut
+  } else {
+    grade = grades_between(site.spaces[link.first].grade, site.spaces[link.second].grade)[0]
+    Remedy.airlock(grade, AirlockKind.all[dice.below(kind_count)])
+  })
+}
+
 test "no lesser part of the advice is enough, whatever advice was standing" (seed: u64) {
   var dice = random.new(seed)
   for site in strained_plants(edit dice, 50) {
-    standing = List.filled_by(site.links.size, at => if dice.below(3) == 0 {
-      Remedy.shut
-    } else {
-      airlocks_for(site, at)[0]
-    })
-
-    remedies = advise(site, standing)
+    remedies = advise(site, any_advice(site, edit dice))
     for choice in 0..2.pow(remedies.size) {
       followed = List.filled_by(remedies.size, at => if choice / 2.pow(at) % 2 == 0 {
         Remedy.leave
@@ -141,4 +150,48 @@ test "no lesser part of the advice is enough, whatever advice was standing" (see
       expect followed == remedies or not can_be_assigned(site, followed)
     }
   }
+}
+
+// Says from the ticket's words whether air would enter a new cascade of this grade from the room at
+// one end of a link (1), leave it for that room (-1), or neither. `inward` leads from there.
+fn way_at(room: Space, grade: Grade, link: Link, inward: plant.Flow) -> Int {
+  is_set_outward = link.flow is some(flow) and flow != inward
+  if room.is_dusty or Int(grade) > Int(room.grade) or is_set_outward { return -1 }
+  if room.airlock == :sink { return -1 }
+  Int(Int(room.grade) > Int(grade) or room.airlock is none | some(:bubble))
+}
+
+test "in fresh advice, each airlock has the first kind that works with the rest" (seed: u64) {
+  var dice = random.new(seed)
+  for site in strained_plants(edit dice, 50) {
+    remedies = advise(site)
+    for at, link in site.links {
+      :airlock(grade, kind) = remedies[at] else continue
+      is_through = way_at(site.spaces[link.first], grade, link, :forward)
+          * way_at(site.spaces[link.second], grade, link, :backward)
+        == -1
+      expect kind == [AirlockKind.cascade, :bubble, :sink, :plain].first_where(
+        other => (other is not :cascade or is_through)
+          and can_be_assigned(site, changed(remedies, at, :airlock(grade, other)))
+      )
+    }
+  }
+}
+
+test "standing advice that's enough keeps its kinds, and then stays as it is" (seed: u64) {
+  var dice = random.new(seed)
+  for site in strained_plants(edit dice, 50) {
+    standing = any_advice(site, edit dice)
+    remedies = advise(site, standing)
+    expect advise(site, remedies) == remedies
+    if not can_be_assigned(site, standing) { continue }
+    for at, remedy in remedies {
+      if standing[at] is :airlock(_, was) and remedy is :airlock(_, now) { expect now == was }
+    }
+  }
+}
+
+test "an airlock that takes the place of removing a door gets a kind" {
+  site = plant_of([dusty(:d), dusty(:d)], [door(1, 2)])
+  expect advise(site, [:shut]) == [:airlock(:d, :bubble)]
 }

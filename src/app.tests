@@ -1,11 +1,11 @@
 import random
-import ./factories { factory }
-import ./plans { below, row_of }
+import ./factories { factory, with_airlocks }
+import ./plans { airlock, below, right_of, row_of, suite_of }
 import ./review { Finding, Kind }
 
 fn advice_shown(state: App) -> List<(Kind, Place)> {
   state.report().findings
-    .filter(finding => finding.kind is :needs_airlock(_) | :beyond_airlock)
+    .filter(finding => finding.kind is :needs_airlock(_, _) | :beyond_airlock)
     .map(finding => (finding.kind, finding.place))
 }
 
@@ -33,6 +33,7 @@ test "following one piece of advice leaves the rest as it was, until the conflic
   order: u64,
 ) {
   expect_advice_to_hold(factory(seed), order)
+  expect_advice_to_hold(with_airlocks(factory(seed), seed), order)
 }
 
 test "the conflict doesn't end with advice left over" {
@@ -51,7 +52,7 @@ fn between_fixed_rooms() -> Plan {
 test "an airlock doesn't turn the advice for another door into removing it" {
   var state = App(between_fixed_rooms())
   shown = advice_shown(state)
-  expect shown.size == 4 and shown.all(((kind, _)) => kind is :needs_airlock(_))
+  expect shown.size == 4 and shown.all(((kind, _)) => kind is :needs_airlock(_, _))
   for (kind, place) in shown[2..] { follow(edit state, kind, place) }
   expect advice_shown(state) == shown[..2]
 
@@ -96,4 +97,58 @@ test "advice that a fresh search would change outlasts erasing a room, an undo a
   expect advice_shown(state) == [first]
   state.redo()
   expect advice_shown(state) == [first]
+}
+
+// Presses a at the first door of a suite. Returns the airlock, and the pressures, with its own
+// last.
+fn built_in(take drawing: Plan) -> (Grade, AirlockKind, List<Int>) {
+  var state = App(drawing)
+  state.cursor = :edge(right_of(2, 1))
+  state.build_airlock()
+  lock = state.drawing().rooms.last() else panic("there are rooms")
+  (
+    lock.grade,
+    lock.kind,
+    if state.report().verdict is :assigned(levels) { copy levels[1..] } else { [] },
+  )
+}
+
+fn dusty(name: Str) -> Room { Room { name, grade: :d, purpose: :dusty } }
+
+fn held_apart(pascals: Pascals) -> Plan {
+  suite_of([
+    Room { name: "Lobby", grade: :unclassified, fixed: 0 },
+    Room { name: "Corridor", grade: :d, fixed: pascals },
+  ])
+}
+
+test "two dusty rooms are advised a bubble, and a builds it" {
+  drawing = suite_of([dusty("Mill"), dusty("Press")])
+  expect advice_shown(App(drawing)) == [(:needs_airlock(:d, :bubble), :edge(right_of(2, 1)))]
+  expect built_in(drawing) == (:d, :bubble, [0, 0, 10])
+}
+
+test "too large a drop is advised a cascade, and a builds it" {
+  expect advice_shown(App(held_apart(30)))
+    == [(:needs_airlock(:d, :cascade), :edge(right_of(2, 1)))]
+  expect built_in(held_apart(30)) == (:d, :cascade, [0, 30, 10])
+}
+
+test "advice keeps its kind while I redraw, until a room's settings change" {
+  // The hall holds the mill so high that there's no headroom for a bubble.
+  var drawing =
+    suite_of([dusty("Press"), dusty("Mill"), Room { name: "Hall", grade: :d, fixed: 70 }])
+  drawing.rules.airlock_drop = 20
+  drawing.add_room(airlock("Lock", :d, :plain), [Tile(20, 20)])
+  var state = App(drawing)
+  door = Place.edge(right_of(2, 1))
+  expect advice_shown(state) == [(:needs_airlock(:d, :plain), door)]
+
+  state.cursor = :edge(right_of(5, 1))
+  state.erase()
+  expect advice_shown(state) == [(:needs_airlock(:d, :plain), door)]
+
+  state.cursor = :tile(Tile(20, 20))
+  state.next_kind()
+  expect advice_shown(state) == [(:needs_airlock(:d, :bubble), door)]
 }

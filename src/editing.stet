@@ -131,15 +131,15 @@ pub fn App.build_airlock(edit self) {
   // Where an airlock is advised, that's the one that's built.
   claim if succeeds
       and old @cursor is :edge(edge)
-      and (old @work).report.advised_airlock(edge) is some(grade) {
-    airlock_site.is_built((old @work).drawing.value, @work.drawing.value, edge, grade)
+      and (old @work).report.advised_airlock(edge) is some((grade, kind)) {
+    airlock_site.is_built((old @work).drawing.value, @work.drawing.value, edge, grade, kind)
   }
 
   (edge, _) = @door() else fail Refusal.needs_door
   (near, far) = @drawing().rooms_beside(edge)
   usual = airlocks.grades_between(@drawing().rooms[near].grade, @drawing().rooms[far].grade)[0]
-  grade = @report().advised_airlock(edge) else usual
-  built = airlock_site.build(@drawing(), edge, grade) else fail Refusal.no_room_for_airlock
+  (grade, kind) = @report().advised_airlock(edge) else (usual, AirlockKind.plain)
+  built = airlock_site.build(@drawing(), edge, grade, kind) else fail Refusal.no_room_for_airlock
   @change(drawing => drawing = built)
 }
 

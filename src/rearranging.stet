@@ -14,10 +14,10 @@ fn resorts(site: Plant, link: Link) -> List<Remedy> {
     [site.spaces[link.first], site.spaces[link.second]].sorted_by(room => room.grade.cleanliness)
   (dirtier, cleaner) = (rooms[0], rooms[1])
   if cleaner.is_dusty and site.rules.dusty_may_draw_dirt {
-    return [:airlock(dirtier.grade), :leave]
+    return [:airlock(dirtier.grade, :plain), :leave]
   }
 
-  [:airlock(cleaner.grade), :airlock(dirtier.grade), :leave]
+  [:airlock(cleaner.grade, :plain), :airlock(dirtier.grade, :plain), :leave]
 }
 
 fn fixed_level(site: Plant, space: Size) -> Pascals? {
@@ -70,21 +70,35 @@ fn is_beside_a_kind(site: Plant, link: Link) -> Bool {
   [link.first, link.second].any(end => (site.spaces[end].airlock else :plain) is not :plain)
 }
 
-// Beside a cascade, a bubble or a sink, no resort allows all that the others do. So such a link is
-// left as it is until it's to blame, and then each of its resorts is tried in turn.
+fn has_kind(remedy: Remedy) -> Bool { remedy is :airlock(_, :cascade | :bubble | :sink) }
+
+// Settles the links where a kind breaks the order of the resorts, by trying each choice in turn,
+// but only once the link has been in the way. Beside a drawn airlock's kind, the choices are its
+// resorts. An advised airlock that has a kind can only be kept or dropped.
 fn try_each_way(site: Plant, remedies: [Remedy], is_open: [Bool]) -> Attempt {
   proved require remedies.size == site.links.size
   claim if result is :settled(found) { found.size == site.links.size and settles(site, found) }
 
   attempt =
     try_resorts(site, remedies, at => is_open[at] and not is_beside_a_kind(site, site.links[at]))
-  :stuck(suspects) = attempt else return attempt
-  at = suspects.keys().first_where(at => is_open[at] and is_beside_a_kind(site, site.links[at]))
-    else return attempt
+  in_the_way = match attempt {
+    :stuck(links) =>
+      links.keys().filter(at => is_open[at] and is_beside_a_kind(site, site.links[at]))
+    :settled(found) => List
+      .filled_by(found.size, at => Size(at))
+      .filter(at => has_kind(remedies[at]) and found[at] is :airlock(_, :plain))
+  }
+
+  at = in_the_way.first() else return attempt
+  choices: List<Remedy> = if has_kind(remedies[at]) {
+    [remedies[at], :leave]
+  } else {
+    resorts(site, site.links[at])
+  }
 
   var still_open = copy is_open, to_blame = Set<Size>()
   still_open[at] = false
-  for remedy in Set.of(resorts(site, site.links[at])) {
+  for remedy in Set.of(choices) {
     outcome = try_each_way(site, changed(remedies, at, remedy), still_open)
     if outcome is :stuck(links) and links.has(at) {
       to_blame.add_all(links)

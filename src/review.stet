@@ -4,14 +4,14 @@ part review_spec
 import ./airlocks { Remedy }
 import ./grid { Edge, Place, Tile }
 import ./plan { Plan, Room, Route }
-import ./plant { Flow, Grade, Plant }
+import ./plant { AirlockKind, Flow, Grade, Plant }
 import ./pressures { Demand }
 import ./routes
 
 pub type Concern = dirty_air | door_count | no_way_through | weak_door
 
 pub type Kind =
-  | needs_airlock(Grade)
+  | needs_airlock(Grade, AirlockKind)
   | beyond_airlock
   | chain_door(number: Size)  // Its place in the chain, from 1.
   | chain_limit
@@ -71,17 +71,19 @@ pub fn Review.drop_across(self, drawing: Plan, edge: Edge) -> Int? {
   levels[near] - levels[far]
 }
 
-pub fn Review.advised_airlock(self, edge: Edge) -> Grade? {
-  claim if result is some(grade) {
-    any finding in @findings { shows_remedy(finding, edge, :airlock(grade)) }
+pub fn Review.advised_airlock(self, edge: Edge) -> (Grade, AirlockKind)? {
+  claim if result is some((grade, kind)) {
+    any finding in @findings { shows_remedy(finding, edge, :airlock(grade, kind)) }
   } else {
     every finding in @findings {
-      finding.kind is not :needs_airlock(_) or finding.place != :edge(edge)
+      finding.kind is not :needs_airlock(_, _) or finding.place != :edge(edge)
     }
   }
 
   for finding in @findings {
-    if finding.kind is :needs_airlock(grade) and finding.place == :edge(edge) { return grade }
+    if finding.kind is :needs_airlock(grade, kind) and finding.place == :edge(edge) {
+      return (grade, kind)
+    }
   }
 
   none
@@ -100,7 +102,7 @@ pub fn Review.standing_advice(self, before: Plan, after: Plan) -> List<Remedy> {
       continue
     }
 
-    if finding.kind is :needs_airlock(grade) { advice[edge] = :airlock(grade) }
+    if finding.kind is :needs_airlock(grade, kind) { advice[edge] = :airlock(grade, kind) }
     if finding.kind is :beyond_airlock { advice[edge] = :shut }
   }
 
@@ -184,7 +186,7 @@ fn chain_findings(drawing: Plan, site: Plant, chain: [Demand]) -> List<Finding> 
 fn remedy_findings(drawing: Plan, site: Plant, standing: [Remedy]) -> List<Finding> {
   proved require site.links.size == drawing.doors.size
   claim shows_advice(result, drawing.doors.keys(), airlocks.advise(site, standing))
-  claim every finding in result { finding.kind is :needs_airlock(_) | :beyond_airlock }
+  claim every finding in result { finding.kind is :needs_airlock(_, _) | :beyond_airlock }
 
   edges = drawing.doors.keys()
   var findings = List<Finding>()
@@ -192,8 +194,8 @@ fn remedy_findings(drawing: Plan, site: Plant, standing: [Remedy]) -> List<Findi
     door = drawing.door_name(site.links[at])
     (kind, text) = match remedy {
       :leave => continue
-      :airlock(grade) =>
-        (Kind.needs_airlock(grade), "Put a grade {grade.letter} airlock at {door}.")
+      :airlock(grade, lock) =>
+        (Kind.needs_airlock(grade, lock), "Put a grade {grade.letter} {lock} airlock at {door}.")
       :shut => (
         Kind.beyond_airlock,
         "No single airlock was found to settle {door}. Remove it, ease a rule, or try two in a row.",

@@ -15,8 +15,8 @@ test "the example has a chain of four doors, two airlocks and a skip" {
     "Lab prep must be 10 Pa above Corridor to keep dirt out.",
     "Corridor must be 10 Pa above Warehouse to keep dirt out.",
     "Test lab can be only 25 Pa above Warehouse, or the hatch won't open.",
-    "Put a grade C airlock at the hatch between Warehouse and Test lab.",
-    "Put a grade D airlock at the door between Milling and Press.",
+    "Put a grade C cascade airlock at the hatch between Warehouse and Test lab.",
+    "Put a grade D bubble airlock at the door between Milling and Press.",
     "Route 2 (materials) skips from U in Warehouse to B in Test lab.",
   ]
   edges = [
@@ -39,7 +39,7 @@ test "a chain can run from a fixed pressure to a limit" {
     "R2 must be 10 Pa above R1 to keep dirt out.",
     "R1 is fixed at 55 Pa.",
     "R2 can't go above 60 Pa.",
-    "Put a grade D airlock at the door between R1 and R2.",
+    "Put a grade D sink airlock at the door between R1 and R2.",
   ]
 }
 
@@ -205,9 +205,9 @@ test "a conflict has doors and advice, and following the advice settles it" (
   for finding in before.findings {
     :edge(edge) = finding.place else continue
     if finding.kind is :beyond_airlock { drawing.remove_door(edge) }
-    if finding.kind is :needs_airlock(grade) {
+    if finding.kind is :needs_airlock(grade, kind) {
       // Where there's no room for it, the engineer has to redraw.
-      drawing = airlock_site.build(drawing, edge, grade) else return
+      drawing = airlock_site.build(drawing, edge, grade, kind) else return
     }
   }
 
@@ -216,7 +216,7 @@ test "a conflict has doors and advice, and following the advice settles it" (
 
 fn advice_in(report: Review) -> List<(Kind, Place)> {
   report.findings
-    .filter(finding => finding.kind is :needs_airlock(_) | :beyond_airlock)
+    .filter(finding => finding.kind is :needs_airlock(_, _) | :beyond_airlock)
     .map(finding => (finding.kind, finding.place))
 }
 
