@@ -1,6 +1,6 @@
 import random
 import ./factories { factory, with_airlocks }
-import ./plans { airlock, below, right_of, row_of, suite_of }
+import ./plans { airlock, below, right_of, room, row_of, suite_of }
 import ./review { Finding, Kind }
 
 fn advice_shown(state: App) -> List<(Kind, Place)> {
@@ -132,6 +132,37 @@ test "too large a drop is advised a cascade, and a builds it" {
   expect advice_shown(App(held_apart(30)))
     == [(:needs_airlock(:d, :cascade), :edge(right_of(2, 1)))]
   expect built_in(held_apart(30)) == (:d, :cascade, [0, 30, 10])
+}
+
+test "with no advice, a builds the first kind that keeps the pressures working" {
+  drawing = suite_of([room("Corridor", :d), dusty("Press")])
+  expect Review.of(drawing) == Review { verdict: :assigned([0, 10, 0]), findings: [] }
+  expect built_in(drawing) == (:d, :cascade, [15, 0, 10])
+  expect built_in(held_apart(10)) == (:d, :bubble, [0, 10, 15])
+}
+
+test "it passes over a cascade that would get a warning" {
+  var drawing = suite_of([room("One", :d), room("Two", :d)])
+  expect built_in(drawing) == (:d, :bubble, [10, 10, 15])
+  drawing.change_room(1, one => one.fixed = 60)
+  expect built_in(drawing) == (:d, :sink, [60, 40, 35])
+}
+
+test "it builds a plain one, with a warning, if no kind works" {
+  var drawing = held_apart(10)
+  drawing.rules.highest = 10
+  expect built_in(drawing) == (:d, :plain, [0, 10, 10])
+
+  var state = App(drawing)
+  state.cursor = :edge(right_of(2, 1))
+  state.build_airlock()
+  expect state.report().findings.map(finding => finding.text)
+    == ["An airlock needs 5 Pa at each door, but the door between Airlock 1 and Corridor has 0."]
+}
+
+test "it builds a plain one while there's a conflict, at another door or at this one" {
+  expect built_in(suite_of([room("Hall", :d), dusty("Mill"), dusty("Press")])) == (:d, :plain, [])
+  expect built_in(held_apart(60)) == (:d, :plain, [])
 }
 
 test "advice keeps its kind while I redraw, until a room's settings change" {

@@ -127,6 +127,17 @@ pub fn App.next_flow(edit self) {
   @change(drawing => drawing.put_door(edge, Door { ..door, flow }))
 }
 
+// Returns the airlock for a door where none is advised.
+fn App.usual_airlock(self, edge: Edge) -> (Grade, AirlockKind) {
+  (near, far) = @drawing().rooms_beside(edge)
+  grade = airlocks.grades_between(@drawing().rooms[near].grade, @drawing().rooms[far].grade)[0]
+  if @report().verdict is :impossible(_) { return (grade, :plain) }
+
+  at = @drawing().doors.keys().find(edge) else panic("there's a door at this edge")
+  as_drawn = List.filled(@drawing().doors.size, airlocks.Remedy.leave)
+  (grade, airlocks.first_working_kind(@drawing().plant(), as_drawn, at, grade) else :plain)
+}
+
 pub fn App.build_airlock(edit self) {
   // Where an airlock is advised, that's the one that's built.
   claim if succeeds
@@ -136,9 +147,7 @@ pub fn App.build_airlock(edit self) {
   }
 
   (edge, _) = @door() else fail Refusal.needs_door
-  (near, far) = @drawing().rooms_beside(edge)
-  usual = airlocks.grades_between(@drawing().rooms[near].grade, @drawing().rooms[far].grade)[0]
-  (grade, kind) = @report().advised_airlock(edge) else (usual, AirlockKind.plain)
+  (grade, kind) = @report().advised_airlock(edge) else @usual_airlock(edge)
   built = airlock_site.build(@drawing(), edge, grade, kind) else fail Refusal.no_room_for_airlock
   @change(drawing => drawing = built)
 }
