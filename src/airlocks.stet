@@ -65,8 +65,13 @@ fn settles(site: Plant, remedies: [Remedy]) -> Bool {
   pressures.find_conflict(apply(site, remedies)) is none
 }
 
-// Returns the links of the original plant that a conflict of the remedied one passes through.
-fn original_links(remedies: [Remedy], chain: [Demand]) -> List<Size> {
+// Returns the plant without its other links.
+fn with_only(site: Plant, at: Size) -> Plant {
+  Plant { spaces: site.spaces, links: [site.links[at]], rules: site.rules }
+}
+
+// Returns which link of the original plant each link of the remedied one comes from.
+fn link_origins(remedies: [Remedy]) -> List<Size> {
   var origins = List<Size>()
   for at, remedy in remedies {
     match remedy {
@@ -76,6 +81,12 @@ fn original_links(remedies: [Remedy], chain: [Demand]) -> List<Size> {
     }
   }
 
+  origins
+}
+
+// Returns the links of the original plant that a conflict of the remedied one passes through.
+fn original_links(remedies: [Remedy], chain: [Demand]) -> List<Size> {
+  origins = link_origins(remedies)
   Set.of(pressures.links_in(chain).map(at => origins[at])).keys()
 }
 
@@ -195,10 +206,9 @@ pub fn first_working_kind(site: Plant, remedies: [Remedy], at: Size, grade: Grad
     settles(site, remedies.with_item_at(at, :airlock(grade, kind)))
   }
 
-  alone = Plant { spaces: site.spaces, links: [site.links[at]], rules: site.rules }
-  is_through = pressures.passes_through(apply(alone, [:airlock(grade, :cascade)]), site.spaces.size)
+  as_cascade = apply(with_only(site, at), [:airlock(grade, :cascade)])
   for kind in [AirlockKind.cascade, :bubble, :sink] {
-    if kind is :cascade and not is_through { continue }
+    if kind is :cascade and not pressures.passes_through(as_cascade, site.spaces.size) { continue }
     if settles(site, changed(remedies, at, :airlock(grade, kind))) { return kind }
   }
 

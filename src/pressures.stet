@@ -15,8 +15,12 @@ pub type Outcome = assigned(List<Int>) | conflict(List<Demand>)
 
 // Returns the least that the pressure has to drop in this direction, and the rule that asks for it.
 // If no rule sends air this way, it's negative: the most that the pressure may rise.
-pub fn least_drop(site: Plant, link: Link, flow: Flow) -> (Int, Reason) {
+pub inline fn least_drop(site: Plant, link: Link, flow: Flow) -> (Int, Reason) {
   (drop, reason) = drop_without_kinds(site, link, flow)
+  if site.spaces[link.first].airlock is none and site.spaces[link.second].airlock is none {
+    return (drop, reason)
+  }
+
   is_asked = kind_asks(site, link, flow, link.first) or kind_asks(site, link, flow, link.second)
   if is_asked and site.rules.airlock_drop > drop { return (site.rules.airlock_drop, :airlock_kind) }
   (drop, reason)
@@ -37,7 +41,7 @@ pub fn kind_asks(site: Plant, link: Link, flow: Flow, end: Size) -> Bool {
   }
 }
 
-fn drop_without_kinds(site: Plant, link: Link, flow: Flow) -> (Int, Reason) {
+inline fn drop_without_kinds(site: Plant, link: Link, flow: Flow) -> (Int, Reason) {
   (from, to) = ends(link, flow)
   source = site.spaces[from]
   target = site.spaces[to]

@@ -41,19 +41,19 @@ fn from_the_top(site: Plant, chain: [Demand]) -> List<Demand>? {
   none
 }
 
-// If it's stuck, it would be just as stuck whatever the other links had.
-type Attempt = settled(List<Remedy>) | stuck(links: Set<Size>)
+// Of the links that a kind affects, only a change at those that are to blame could get it unstuck.
+type Attempt = settled(List<Remedy>) | stuck(to_blame: List<Size>)
 
 // Moves the links that may change through their resorts.
 fn try_resorts(site: Plant, remedies: [Remedy], may_change: fn(Size) -> Bool) -> Attempt {
   proved require remedies.size == site.links.size
   claim if result is :settled(found) { found.size == site.links.size and settles(site, found) }
 
-  var trial = copy remedies, tried = List.filled(remedies.size, 0), to_blame = Set<Size>()
+  var trial = copy remedies, tried = List.filled(remedies.size, 0), to_blame = List<Size>()
   while pressures.find_conflict(apply(site, trial)) is some(chain) {
     links = original_links(trial, chain)
     at = links.filter(at => may_change(at) and tried[at] == 0).first() else {
-      to_blame.extend(links)
+      to_blame.extend(links.filter(at => could_ease(site, trial, chain, at)))
       top = from_the_top(apply(site, trial), chain) else return :stuck(to_blame)
       original_links(trial, top)[0]
     }
@@ -72,9 +72,53 @@ fn is_beside_a_kind(site: Plant, link: Link) -> Bool {
 
 fn has_kind(remedy: Remedy) -> Bool { remedy is :airlock(_, :cascade | :bubble | :sink) }
 
+// Returns the least drop each way from one end of a link to the other, or none if a door's own
+// rules conflict.
+fn drops_across(site: Plant, at: Size, remedy: Remedy) -> [Int; 2]? {
+  after = apply(with_only(site, at), [remedy])
+  var drops = [0, 0]
+  for link in after.links {
+    (forward, backward) = (
+      pressures.least_drop(after, link, :forward).0,
+      pressures.least_drop(after, link, :backward).0,
+    )
+    if forward + backward > 0 { return none }
+    drops = [drops[0] + forward, drops[1] + backward]
+  }
+
+  drops
+}
+
+// Returns whether a kind affects this link, and another remedy there might ask less of the chain.
+fn could_ease(site: Plant, remedies: [Remedy], chain: [Demand], at: Size) -> Bool {
+  if not is_beside_a_kind(site, site.links[at]) and not has_kind(remedies[at]) { return false }
+  now = drops_across(site, at, remedies[at]) else return true
+  origins = link_origins(remedies)
+  flows = chain.filter_map(demand => if demand is :drop(link, flow) and origins[link] == at {
+    flow
+  } else {
+    none
+  })
+
+  // A chain that passes just one of an airlock's doors runs into the airlock's own limit.
+  if remedies[at] is :airlock(_, _) and flows.size == 1 { return true }
+  way = Int(flows[0])
+  resorts(site, site.links[at])
+    .any(other => drops_across(site, at, other) is some(drops) and drops[way] < now[way])
+}
+
+// Beside a drawn airlock's kind, a link may have any resort that can work, and the one that asks
+// least comes first. An advised airlock that has a kind can only be kept or dropped.
+fn choices_at(site: Plant, at: Size, remedy: Remedy) -> List<Remedy> {
+  if has_kind(remedy) { return [remedy, :leave] }
+  Set.of(resorts(site, site.links[at]))
+    .filter_map(resort => drops_across(site, at, resort).map(drops => (resort, drops.sum())))
+    .sorted_by(((_, asked)) => asked)
+    .map(((resort, _)) => resort)
+}
+
 // Settles the links where a kind breaks the order of the resorts, by trying each choice in turn,
-// but only once the link has been in the way. Beside a drawn airlock's kind, the choices are its
-// resorts. An advised airlock that has a kind can only be kept or dropped.
+// but only for as long as the link is in the way.
 fn try_each_way(site: Plant, remedies: [Remedy], is_open: [Bool]) -> Attempt {
   proved require remedies.size == site.links.size
   claim if result is :settled(found) { found.size == site.links.size and settles(site, found) }
@@ -82,32 +126,23 @@ fn try_each_way(site: Plant, remedies: [Remedy], is_open: [Bool]) -> Attempt {
   attempt =
     try_resorts(site, remedies, at => is_open[at] and not is_beside_a_kind(site, site.links[at]))
   in_the_way = match attempt {
-    :stuck(links) =>
-      links.keys().filter(at => is_open[at] and is_beside_a_kind(site, site.links[at]))
+    :stuck(links) => links.filter(at => is_open[at] and is_beside_a_kind(site, site.links[at]))
     :settled(found) => List
       .filled_by(found.size, at => Size(at))
       .filter(at => has_kind(remedies[at]) and found[at] is :airlock(_, :plain))
   }
 
-  at = in_the_way.first() else return attempt
-  choices: List<Remedy> = if has_kind(remedies[at]) {
-    [remedies[at], :leave]
-  } else {
-    resorts(site, site.links[at])
-  }
-
+  at = in_the_way.last() else return attempt
   var still_open = copy is_open, to_blame = Set<Size>()
   still_open[at] = false
-  for remedy in Set.of(choices) {
+  for remedy in choices_at(site, at, remedies[at]) {
     outcome = try_each_way(site, changed(remedies, at, remedy), still_open)
-    if outcome is :stuck(links) and links.has(at) {
-      to_blame.add_all(links)
-    } else {
-      return outcome
-    }
+    :stuck(links) = outcome else return outcome
+    to_blame.extend(links)
+    if not links.has(at) { break }
   }
 
-  :stuck(to_blame)
+  :stuck(to_blame.keys())
 }
 
 // Settles the plant by adding, regrading or dropping airlocks at the links that may change. Returns
