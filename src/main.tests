@@ -25,6 +25,15 @@ test "q saves and quits, and the next run carries on" {
   expect main() == 0 and saved_rooms() == ["Outside", "Store", "Lab"]
 }
 
+test "an airlock's kind is still there after quitting and reopening" {
+  run_as_written()
+  Stdin.after(1s, "r\rGowning\rkktttuq")
+  expect main() == 0
+  Stdout.out.clear()
+  Stdin.after(1s, "q")
+  expect main() == 0 and Stdout.out.contains("Gowning: grade D, bubble airlock")
+}
+
 test "Ctrl-C saves, but isn't a success" {
   run_as_written()
   Stdin.after(1s, "r\rStore\r\x03")

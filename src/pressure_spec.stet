@@ -103,6 +103,21 @@ spec fn is_right(site: Plant, outcome: Outcome) -> Bool {
   }
 }
 
+// How far `space` is above the room beyond a link, or 0 if the link isn't one of its own.
+spec fn outflow(link: Link, space: Size, levels: [Int]) -> Int {
+  drop = (levels.get(link.first) else 0) - (levels.get(link.second) else 0)
+  if link.first == space { drop } else if link.second == space { -drop } else { 0 }
+}
+
+// Air enters a space by one link and leaves by another, each time by at least the airlock drop.
+pub spec fn flows_through(site: Plant, space: Size, levels: [Int]) -> Bool {
+  any entry, way_in in site.links {
+    -outflow(way_in, space, levels) >= site.rules.airlock_drop and any exit, way_out in site.links {
+      exit != entry and outflow(way_out, space, levels) >= site.rules.airlock_drop
+    }
+  }
+}
+
 // The harm that must never happen, whatever the rules are set to. Still air can drift either way,
 // so it counts as flowing.
 spec fn is_harmless(source: Space, target: Space) -> Bool {
@@ -111,7 +126,7 @@ spec fn is_harmless(source: Space, target: Space) -> Bool {
 
 pub proof fn no_powder_escapes_and_no_dirt_gets_in(site: Plant, at: Size) {
   require at < site.links.size
-  claim if assign(site) is :assigned(levels) {
+  claim if assign(site) returns :assigned(levels) {
     link = site.links[at]
     (levels[link.first] < levels[link.second]
         or is_harmless(site.spaces[link.first], site.spaces[link.second]))
@@ -119,7 +134,7 @@ pub proof fn no_powder_escapes_and_no_dirt_gets_in(site: Plant, at: Size) {
         or is_harmless(site.spaces[link.second], site.spaces[link.first]))
   }
 
-  prove if assign(site) is :assigned(levels) {
+  prove if assign(site) returns :assigned(levels) {
     meets(site, :drop(at, :forward), levels) and meets(site, :drop(at, :backward), levels)
   }
 }

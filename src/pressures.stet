@@ -73,16 +73,42 @@ fn ends(link: Link, flow: Flow) -> (Size, Size) {
 
 // Returns whether the rules make air enter a space by one link and leave by another.
 pub fn passes_through(site: Plant, space: Size) -> Bool {
-  var entries = List<Size>(), exits = List<Size>()
-  for at, link in site.links {
-    for flow in Flow.all {
-      (from, to) = ends(link, flow)
-      if to == space and least_drop(site, link, flow).0 > 0 { entries.push(at) }
-      if from == space and least_drop(site, link, flow).0 > 0 { exits.push(at) }
+  require space < site.spaces.size
+  claim if result and site.spaces[space].airlock == :cascade {
+    every levels: List<Int> {
+      if works(site, levels) { flows_through(site, space, levels) }
     }
   }
 
+  entries = links_that_send(site, space, is_inward: true)
+  exits = links_that_send(site, space, is_inward: false)
   entries.any(entry => exits.any(exit => exit != entry))
+}
+
+// Returns the links at which the rules send air into a space, or else out of it.
+fn links_that_send(site: Plant, space: Size, is_inward: Bool) -> List<Size> {
+  require space < site.spaces.size
+  claim every at in result {
+    at < site.links.size and every levels: List<Int> {
+      if site.spaces[space].airlock == :cascade and works(site, levels) {
+        out = outflow(site.links[at], space, levels)
+        (if is_inward { -out } else { out }) >= site.rules.airlock_drop
+      }
+    }
+  }
+
+  var links = List<Size>()
+  for at, link in site.links {
+    if link.first != space and link.second != space { continue }
+    flow: Flow = if (link.second == space) == is_inward { :forward } else { :backward }
+    prove every levels: List<Int> {
+      if works(site, levels) { meets(site, :drop(at, flow), levels) }
+    }
+
+    if least_drop(site, link, flow).0 > 0 { links.push(at) }
+  }
+
+  links
 }
 
 pub fn gap_of(site: Plant, demand: Demand) -> Gap {

@@ -42,6 +42,11 @@ pub fn Review.of(drawing: Plan, standing: [Remedy] = []) -> Review {
     shows_advice(result.findings, drawing.doors.keys(), airlocks.advise(drawing.plant(), standing))
   }
 
+  claim if result.verdict is :assigned(levels) {
+    warns_of_weak_doors(result.findings, drawing, levels)
+      and warns_of_cascades(result.findings, drawing, drawing.plant(), levels)
+  }
+
   claim every route in drawing.routes { flags_skips_of(result.findings, drawing, route) }
   claim every finding in result.findings { is_no_false_skip(finding, drawing) }
 
@@ -270,6 +275,11 @@ fn airlock_warnings(drawing: Plan, site: Plant) -> List<Finding> {
 }
 
 fn cascade_warnings(drawing: Plan, site: Plant) -> List<Finding> {
+  proved require identical(site, drawing.plant())
+  claim every levels: List<Int> {
+    if pressures.works(site, levels) { warns_of_cascades(result, drawing, site, levels) }
+  }
+
   claim every finding in result { finding.kind is :warning(_) }
 
   var findings = List<Finding>()
@@ -288,6 +298,8 @@ fn cascade_warnings(drawing: Plan, site: Plant) -> List<Finding> {
 }
 
 fn weak_door_warnings(drawing: Plan, site: Plant, levels: [Int]) -> List<Finding> {
+  proved require identical(site, drawing.plant()) and levels.size == drawing.rooms.size
+  claim warns_of_weak_doors(result, drawing, levels)
   claim every finding in result { finding.kind is :warning(_) }
 
   edges = drawing.doors.keys()

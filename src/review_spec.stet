@@ -71,6 +71,33 @@ spec fn is_no_false_skip(finding: Finding, drawing: Plan) -> Bool {
   }
 }
 
+// Each door of an airlock has the airlock drop across it, or a warning at it.
+spec fn warns_of_weak_doors(findings: [Finding], drawing: Plan, levels: [Int]) -> Bool {
+  levels.size == drawing.rooms.size and every edge in drawing.doors.keys() {
+    (near, far) = (drawing.room_at(edge.tile), drawing.room_at(edge.far_tile()))
+    (drawing.rooms[near].purpose is not :airlock and drawing.rooms[far].purpose is not :airlock)
+      or (levels[near] - levels[far]).abs() >= drawing.rules.airlock_drop
+      or any finding in findings {
+        finding.kind is :warning(:weak_door) and finding.place == :edge(edge)
+      }
+  }
+}
+
+spec fn warns_of_cascade(finding: Finding, drawing: Plan, room: Size) -> Bool {
+  finding.kind is :warning(:no_way_through)
+    and finding.place is :tile(tile)
+    and drawing.floor.get(tile) == room
+}
+
+// Air passes through each cascade, or there's a warning in it.
+spec fn warns_of_cascades(findings: [Finding], drawing: Plan, site: Plant, levels: [Int]) -> Bool {
+  every at, room in drawing.rooms {
+    room.kind is not :cascade
+      or pressures.flows_through(site, at, levels)
+      or any finding in findings { warns_of_cascade(finding, drawing, at) }
+  }
+}
+
 // The way that a door's flow has to be set, for air to go from one tile to the next.
 spec fn heading(from: Tile, to: Tile) -> Flow {
   if to.x > from.x or to.y > from.y { :forward } else { :backward }
@@ -91,6 +118,16 @@ pub proof fn each_door_is_safe(drawing: Plan, levels: [Int], from: Tile, to: Til
   claim if Int(source.grade) > Int(target.grade) and not is_excused { drop >= rules.grade_drop }
   claim if target.purpose is :dusty { drop >= rules.dust_drop }
   claim if door.flow == heading(from, to) { drop >= rules.set_flow_drop }
+  claim if source.kind is :bubble or target.kind is :sink { drop >= rules.airlock_drop }
+
+  // A cascade adds its drop to a way that's required. With none, it draws from any room that's not
+  // an airlock.
+  spec is_required = (Int(source.grade) > Int(target.grade) and not is_excused)
+    or target.purpose is :dusty
+    or door.flow == heading(from, to)
+  spec is_free = source.grade == target.grade and source.purpose is :ordinary and door.flow is none
+  claim if source.kind is :cascade and is_required { drop >= rules.airlock_drop }
+  claim if target.kind is :cascade and (is_required or is_free) { drop >= rules.airlock_drop }
   claim drop <= if door.opening is :door { rules.max_across_door } else { rules.max_across_hatch }
 
   // No powder gets out and no dirt gets in, even where the air is still.
