@@ -22,8 +22,8 @@
 - A fixed pressure replaces the rules' range for that room.
 - A room's usual pressure is one grade drop for each grade above U, less the dust drop if it's dusty, or the airlock drop if it's a sink. It goes lower only as far as it must, and then higher only as far as it must.
 - One chain is highlighted at a time, but airlocks are shown for all conflicts. While there's any conflict, no pressures or airflow are shown.
-- An airlock follows the same rules as any room that isn't dusty, and its grade counts for routes. One that doesn't have exactly two doors or hatches gets a warning.
-- Only an airlock has a kind. It starts plain when `k` makes it, and a file that gives a kind to another room is refused. Older plans open with plain airlocks.
+- Besides its kind, an airlock follows the same rules as any room that isn't dusty, and its grade counts for routes. One that doesn't have exactly two doors or hatches gets a warning.
+- Only an airlock has a kind. It starts plain when `k` makes it, and a file that gives a kind to another room is refused. Older plans open with plain airlocks, but older versions refuse a plan that this one has saved.
 - The airlock drop starts at 5 Pa. At each of its doors and hatches, a plain airlock asks nothing, a bubble is that much above the room beyond, and a sink is that much below it.
 - A cascade needs the airlock drop in whichever way the grades, dust or a set flow require at a door. Where none does, air flows into it, unless the room beyond is an airlock too: then it asks nothing there.
 - A kind adds to the other rules, and never overrides them. Of several drops the same way, the largest counts. Where that's a kind's drop, even in a tie, the chain names the airlock and its kind.
@@ -37,5 +37,5 @@
 - A route can't be traced through a wall, or for staff through a hatch. If a later change puts one in its way, it's flagged there.
 - A new room is grade D, and covers whatever was there. A room that's cut in two becomes two rooms, a door goes when its wall does, and any tile with no room is outside.
 - If a save finds that something else has changed the file, or that it can't be written, the screen says "Not saved". A plan that I've changed is saved once more at the end. If that fails, the plan is printed, and the exit code is 1, unless a signal stopped the program, which then ends by that signal.
-- A room's label stays in the part of its floor that's in view. A pressure that doesn't fit ends in an ellipsis.
+- A room's label stays in the part of its floor that's in view. A pressure that doesn't fit ends in an ellipsis. In an airlock one tile wide, a kind's tag takes the place of the name, and the grade is left out only from 1,000 Pa up or down.
 - Pressures are within 100,000 Pa of the outside, and the sheet reaches a million tiles each way.

@@ -29,11 +29,14 @@ In the example, doors 1 to 3 each need 10 Pa, and hatch 4 won't open against mor
 | To | Press |
 |-|-|
 | draw a room | `r`, arrows, Enter, then its name and Enter |
-| set its grade, make it dusty, fix its pressure | `g`, `k`, `p` |
+| set its grade, make it dusty or an airlock, fix its pressure | `g`, `k`, `p` |
+| make an airlock plain, a cascade, a bubble or a sink | `t` |
 | add a door or a hatch | `d` or `h`, on a wall |
 | trace a route for staff or materials | `s` or `m`, arrows, Enter |
 | change the required differences and limits | `o` |
 | erase, undo, quit | `x`, `u`, `q` |
+
+Air passes through a cascade (`CAS` on the drawing), leaves a bubble (`BUB`) at every door, and enters a sink (`SNK`) at every door, each by at least the airlock drop in the rules. A plain airlock asks for nothing. A `?` marks any airlock's door that has less than that drop, and a cascade that the rules don't send air through. Advice names a kind as well as a grade. It isn't saved, so what's promised of it holds within one run.
 
 ## What's proved
 These hold for any drawing and any rules, if the program gives an answer.
@@ -41,15 +44,18 @@ These hold for any drawing and any rules, if the program gives an answer.
 **Pressures**
 - They're whole numbers that meet the required difference at every door and hatch of the drawing, between the rooms on its two sides, and keep within its maximum. A flow that you set goes the way that you set it. The outside is at 0, and each room is at its fixed pressure, or else within the rules' range.
 - No air leaves a dusty room, and none flows into a cleaner room unless that one is dusty.
+- Air leaves a bubble and enters a sink at every door and hatch, by at least the airlock drop. A cascade has that drop in the way that the grades, dust or a set flow require, and where none does, inward from any room that isn't an airlock.
+- Air enters each cascade by one door and leaves by another, by at least that drop, or there's a warning in it.
+- Each door and hatch of an airlock has at least that drop across it, or a warning at it.
 
 **Conflicts**
 - If it says that no pressures work, none do. The doors and room limits in the chain that it reports are impossible even by themselves.
 - If pressures work, it reports no chain and gives no advice.
 
 **Airlocks**
-- With all of the advice followed, some pressures work. With any one part left out, none do. Here an airlock is a room of the advised grade, with a door to each side. The proof rests on the search running the solver on its own advice, so this is checked on every call.
+- With all of the advice followed, some pressures work. With any one part left out, none do. Here an airlock is a room of the advised grade and kind, with a door to each side. The proof rests on the search running the solver on its own advice, so this is checked on every call.
 - Each part of that advice is reported at its own door, and no other advice is.
-- If `a` builds an airlock where one is advised, it has the advised grade. It takes one tile beside the door, gets a second door of the same kind, keeps a flow that you set on the door by which its air leaves, and changes no other door or room.
+- If `a` builds an airlock where one is advised, it has the advised grade and kind. It takes one tile beside the door, gets a second door of the same kind, keeps a flow that you set on the door by which its air leaves, and changes no other door or room.
 
 **Routes**
 - Every step of every route that skips a grade is flagged, at the edge that it crosses. A skip is flagged nowhere else.
@@ -62,11 +68,11 @@ These hold for any drawing and any rules, if the program gives an answer.
 The proofs stop at the list of pressures and findings, before the screen, and at the call that saves, before the disk. They share with the code the one line that looks up a tile's room.
 
 ## What's only tested
-- Painting the pressures, arrows, chain, advice and flags in the right places, and their words. Tests read generated factories back off the screen, and labels wherever the screen cuts them.
+- Painting the pressures, kinds, arrows, chain, advice and flags in the right places, and their words. Tests read generated factories back off the screen, and labels wherever the screen cuts them.
 - That the solver and the search for airlocks finish without a panic, and which pressures are preferred. The solver is compared with trying every set of pressures on small plants.
 - That no two or more parts of the advice could be left out together.
-- That fresh advice removes a door only if no airlocks, one to a door, could keep it, and which grade an airlock is given. The proofs alone would allow advice that only removes doors. The search is compared with trying every set of airlocks on small plants.
-- That building the advised airlocks one at a time, in any order, ends the conflict if there's space for them, and that `a` finds a place where there is one. That the rest of the advice stays as it was while you build or redraw.
-- That a chain is a loop that passes each room only once, how many pascals it conflicts by, the warnings, and the flags for a route that meets a wall or a hatch.
+- That fresh advice removes a door only if no airlocks, one to a door, could keep it, and which grade and kind an airlock is given, by advice or by `a`. The proofs alone would allow advice that only removes doors. The search is compared with trying every set of airlocks on small plants.
+- That building the advised airlocks one at a time, in any order, ends the conflict if there's space for them, and that `a` finds a place where there is one. That the rest of the advice stays as it was, with its kinds, while you build or redraw.
+- That a chain is a loop that passes each room only once, how many pascals it conflicts by, the kinds that it names, that those two warnings about airlocks are given only where they're due, the other warnings, and the flags for a route that meets a wall or a hatch.
 - The keys, undo, and that each room stays in one piece.
 - That what's saved reads back as the same plan, and that it's saved as you go. Tests cover a failing disk, a kill, a power loss, and two runs that save at once.
