@@ -1,8 +1,8 @@
 # Notes
 
 ## Open questions
-- **May `a` choose a cascade that would get the cascade's warning, where no airlock is advised?** Taken as no, as in advice. So between two like rooms it builds a bubble, though a cascade would keep the pressures working too.
-- **Which rules count for air passing through a cascade?** Taken as all that set a way at its doors: grades, dust, set flows, its own kind, and a bubble or a sink next door. Fixed pressures don't count.
+- **May `w` replace a file that already has the schedule's name?** Rule 6 forbade it, but the latest numbers have to replace the last. Taken as yes only for an earlier schedule, which is known by its form, so a name or a number changed in one by hand is lost. Any other file stays, and `w` says so.
+- **Should a room's name that starts with `=`, `+`, `-` or `@` be marked, so that a spreadsheet won't take it for a formula?** Taken as no, since the ticket says exactly how names are written.
 
 ## Rules that must always hold
 1. The pressures I'm given are whole numbers that meet the required difference at every door and hatch.
@@ -10,9 +10,10 @@
 3. I'm told that no pressures work only when none do, and the highlighted doors are enough to cause that.
 4. A route that skips a grade is always flagged, at the door where it happens.
 5. If I build the airlocks that I'm shown, with their kinds, the conflict is gone, and none of them could have been left out. This holds within one run, since advice isn't saved. If I build some and reopen the file, the rest may be advised differently, and one that I've built may turn out needless.
-6. My drawing is never lost without a word, and a file that isn't my plan is never overwritten.
+6. My drawing is never lost without a word, and a file that isn't my plan is never overwritten, except an earlier schedule by a new one.
 7. In any pressures I'm given, air leaves a bubble and enters a sink at every door, by at least the airlock drop, and passes through a cascade unless I'm warned.
 8. No airlock's door is left with less than the airlock drop without a warning.
+9. A schedule lists every door and hatch once, with the pressures that the screen gave when I pressed `w`.
 
 ## Other rules
 - The grades are U (unclassified), D, C, B and A, from dirtiest to cleanest. The outside is U.
@@ -27,9 +28,9 @@
 - The airlock drop starts at 5 Pa. At each of its doors and hatches, a plain airlock asks nothing, a bubble is that much above the room beyond, and a sink is that much below it.
 - A cascade needs the airlock drop in whichever way the grades, dust or a set flow require at a door. Where none does, air flows into it, unless the room beyond is an airlock too: then it asks nothing there.
 - A kind adds to the other rules, and never overrides them. Of several drops the same way, the largest counts. Where that's a kind's drop, even in a tie, the chain names the airlock and its kind.
-- A cascade gets a warning unless the rules make air enter it by one door and leave by another. While pressures work, an airlock's door with less than the airlock drop across it gets one warning, even between two airlocks.
+- A cascade gets a warning unless the rules make air enter it by one door and leave by another. Grades, dust, set flows, its own kind, and a bubble or a sink next door all count for that, but fixed pressures don't. While pressures work, an airlock's door with less than the airlock drop across it gets one warning, even between two airlocks.
 - In fresh advice, each airlock has the first of cascade, bubble and sink that works at its grade with the rest of the advice, and is plain only if none does. A cascade works only if it wouldn't get the cascade's warning. Advice never changes the kind of an airlock that's drawn.
-- Where no airlock is advised, `a` takes the first of those kinds that keeps the pressures working. If none does, or there's a conflict, it builds a plain one.
+- Where no airlock is advised, `a` takes the first of those kinds that keeps the pressures working, and passes over a cascade that would get the cascade's warning. If none does, or there's a conflict, it builds a plain one.
 - The advised airlocks may not be the fewest. Fresh advice marks a door to be removed only if no airlocks, one to a door, could keep it beside the doors that stay. Rule 5 counts on its removal. Two airlocks in a row are never advised at one door, only hinted at.
 - Advice stays as it is, kinds and all, while I follow it or redraw, for as long as it's enough and each part is needed. It's worked out afresh when a rule or a room's settings change, and when the file is opened.
 - Building an airlock takes one tile from either side of the door. It's refused if that would take a whole room, cut one in two, or take another door. In a small room, one airlock can use up the place for the next.
@@ -37,5 +38,7 @@
 - A route can't be traced through a wall, or for staff through a hatch. If a later change puts one in its way, it's flagged there.
 - A new room is grade D, and covers whatever was there. A room that's cut in two becomes two rooms, a door goes when its wall does, and any tile with no room is outside.
 - If a save finds that something else has changed the file, or that it can't be written, the screen says "Not saved". A plan that I've changed is saved once more at the end. If that fails, the plan is printed, and the exit code is 1, unless a signal stopped the program, which then ends by that signal.
+- A file counts as an earlier schedule if it has the exact heading, then only rows of eight cells that begin with `door` or `hatch`. So one with added notes or columns stays, as does one that a spreadsheet has saved with other line endings. A plan whose own name ends in `.csv` gets no schedule.
+- In a schedule, doors are level if they're on the same row of the screen, so a door in a side wall comes before one in the wall below it. A name with a line break is quoted too. A dot that begins the plan's name doesn't start an ending.
 - A room's label stays in the part of its floor that's in view. A pressure that doesn't fit ends in an ellipsis. In an airlock one tile wide, a kind's tag takes the place of the name, and the grade is left out only from 1,000 Pa up or down.
 - Pressures are within 100,000 Pa of the outside, and the sheet reaches a million tiles each way.
