@@ -4,6 +4,7 @@ import ./factories { factory }
 import ./plan { Door }
 import ./plans { Stroke, airlock, below, drawn_by, right_of, row_of }
 import ./plant { AirlockKind, Flow }
+import ./schedule
 
 fn painted(drawing: Plan, size: (Int, Int), route: Route? = none) -> Picture {
   Picture(size, Cell { column: 0, row: 0 }, drawing, Review.of(drawing), route)
@@ -182,6 +183,35 @@ test "the pressures on the screen meet the rules, and each arrow points down the
       }
     }
   }
+}
+
+test "a schedule is what you'd copy off the screen, a door at a time" (seed: u64) {
+  drawing = factory(seed)
+  :assigned(levels) = Review.of(drawing).verdict else return
+  screen = Screen.of(drawing)
+  var copied = "Opening,From,From grade,From Pa,To,To grade,To Pa,Drop Pa\n"
+  for row in 0..=45 {
+    for column in 0..=90 {
+      symbol = "{screen.at(column, row)}"
+      if not "►◄▼▲■▷◁▽△□".contains(symbol) { continue }
+      var sides = [
+        Tile((column - 1).floor_div(6), (row - 1).floor_div(3)),
+        Tile(column / 6, row / 3),
+      ]
+      if "◄▲◁△".contains(symbol) { sides.reverse() }
+      copied.add(if "►◄▼▲■".contains(symbol) { "door" } else { "hatch" })
+      for tile in sides {
+        room = drawing.rooms[drawing.room_at(tile)]
+        copied.add(",{room.name},{room.grade.letter},{screen.pressure_at(drawing, tile)}")
+      }
+
+      copied.add(
+        ",{screen.pressure_at(drawing, sides[0]) - screen.pressure_at(drawing, sides[1])}\n"
+      )
+    }
+  }
+
+  expect schedule.encode(drawing, levels) == copied
 }
 
 test "the numbered doors conflict by themselves, and the marked advice ends it" (seed: u64) {
