@@ -6,6 +6,7 @@ import ./plan { Plan }
 import ./plant { Grade, Opening }
 
 const heading = "Opening,From,From grade,From Pa,To,To grade,To Pa,Drop Pa\n"
+const column_count = 8
 
 // The room on one side of a door.
 data End { name: Text, grade: Grade, pascals: Int }
@@ -17,6 +18,13 @@ pub fn encode(drawing: Plan, levels: [Int]) -> Text {
   var text: Text = heading
   for line in lines(drawing, levels) { csv.add_exact_row(edit text, line.cells(), ',', :lf) }
   text
+}
+
+// Returns true if a file has the form that `encode` gives, with no notes or columns added.
+pub fn is_schedule(contents: [u8]) -> Bool {
+  body = contents.strip_prefix(heading)?.utf8() else return false
+  rows = csv.rows(body, ',') catch csv.ParseError(_) { return false }
+  rows.all(row => row.size == column_count and Opening.from_name(row[0]) is not none)
 }
 
 fn lines(drawing: Plan, levels: [Int]) -> List<Line> {

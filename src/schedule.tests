@@ -74,3 +74,7 @@ test "two doors between the same rooms get a line each" {
   drawing.put_door(right_of(1, 1), Door {})
   expect rows_of(drawing) == ["door,R2,C,20,R1,D,10,10", "door,R2,C,20,R1,D,10,10"]
 }
+
+test "a schedule is known again, whatever its rooms are called" (first: Text, second: Text) {
+  expect is_schedule(schedule_of(suite_of([room(first, :d), room(second, :c)])))
+}
