@@ -12,6 +12,7 @@ import ./plan { Door, Plan, Purpose, Room, Route, Traffic }
 import ./plant { AirlockKind, Flow, Grade, Opening, Pascals, outside }
 import ./review { Review }
 import ./routes
+import ./schedule
 
 pub type Outline = new_room | extension | cut
 pub type Question = name | fixed_pressure
@@ -31,6 +32,7 @@ pub table Refusal     | message: Str {
   needs_door          | "Move the cursor onto a door or a hatch first."
   needs_step          | "Walk at least one step first, or press Esc."
   needs_route         | "Press v to show the route first."
+  needs_pressures     | "No pressures work, so no schedule was written."
   no_routes           | "There are no routes yet. Press s or m to trace one."
   wall_in_the_way     | "There's no door that way."
   hatch_too_small     | "Staff can't pass through a hatch."
@@ -57,6 +59,8 @@ pub data App {
   shown_route: Size? = none,
   // The answer to the last key, if it needs one.
   notice: Text = "",
+  // A schedule that the last key asked for, until main writes it.
+  unwritten_schedule: Text? = none,
 }
 
 pub fn App.new(take drawing: Plan) -> App {
@@ -84,6 +88,11 @@ pub fn App.jump(edit self, step: Int) {
   next = (from + step).floor_mod(count)
   @finding = next
   @cursor = @report().findings[next].place
+}
+
+pub fn App.ask_for_schedule(edit self) {
+  :assigned(levels) = @report().verdict else fail Refusal.needs_pressures
+  @unwritten_schedule = schedule.encode(@drawing(), levels)
 }
 
 // Scrolls by as little as keeps the cursor and the walls around it in view.

@@ -44,7 +44,7 @@ const help_text = """
   k    ordinary, dusty or airlock      s / m  trace a staff / material route
   t    plain, cascade, bubble or sink  v      show each route in turn
   n    name it                         X      erase the route that's shown
-  p    fix its pressure
+  p    fix its pressure                w      write the door schedule (.csv)
 
   Grades, from dirty to clean: U D C B A. Pressures are in Pa above outside.
   Air passes through a cascade (CAS), leaves a bubble (BUB) at every door,

@@ -70,6 +70,7 @@ fn command(edit state: App, key: Key, has_shift: Bool) {
     :char('m') => state.start_route(:materials)
     :char('v') => state.show_next_route()
     :char('X') => state.erase_route()
+    :char('w') => state.ask_for_schedule()
     :char('o') => state.mode = :adjusting(:grade_drop)
     :char('?') => state.mode = :help
     :char('u') => state.undo()

@@ -185,7 +185,32 @@ test "the hints, the help and the rules cover airlocks, and fit a small terminal
   expect rules.contains("A dusty room may draw dirtier air         yes")
 }
 
-const every_key = "←→↑↓←→↑↓←→↑↓\r\r\r\t\t\x7f\x1brecnpgGktdhfaxsmvXouU?5-"
+test "w asks for a schedule wherever the cursor is, and isn't a step to undo" {
+  var user = Desk(row_of([:d, :c]))
+  _ = user.press("{each("", "→→→", "↑", "↑↑")}w")
+  expect user.state.unwritten_schedule?.ends_with("\ndoor,R2,C,20,R1,D,10,10\n") == true
+  expect user.press("u").contains("nothing to undo")
+}
+
+test "flags don't stop a schedule" {
+  var user = Desk(row_of([:d, :b]))
+  expect user.press("s→→\rw").contains("1 flag") and user.state.unwritten_schedule is not none
+}
+
+test "w does nothing while outlining, tracing or in a dialog" {
+  var user = Desk(row_of([:d, :c]))
+  _ = user.press("{each("r", "e", "c", "s", "m", "n", "p", "o", "?")}w")
+  expect user.state.unwritten_schedule is none and user.state.mode is not :moving
+}
+
+test "the help covers w, and still fits a small terminal" {
+  var user = Desk(Plan())
+  screen = user.press("?")
+  expect screen.contains("w      write the door schedule (.csv)") and not screen.contains("…")
+  expect screen.contains("Arrows  move") and screen.contains("a route's fault / a warning")
+}
+
+const every_key = "←→↑↓←→↑↓←→↑↓\r\r\r\t\t\x7f\x1brecnpgGktdhfaxsmvXwouU?5-"
 
 test "no run of keys panics, its plan can be read back, and undo leads to the start" (
   choices: List<u8>,

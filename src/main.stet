@@ -4,6 +4,7 @@
 import cli
 import io
 import screen_io { ScreenIo }
+import system { Setting }
 import terminal
 import extra/term_ui as ui
 import extra/tui { Style }
@@ -12,6 +13,7 @@ import ./example
 import ./plan { Plan }
 import ./plan_file { PlanFile }
 import ./plan_format
+import ./schedule_file
 import ./view
 
 // Draw a medicine plant's rooms and doors, and get their air pressures. Each change is saved in
@@ -23,14 +25,14 @@ data Options {
 
 Options is cli.Cli { file as "FILE" }
 
-// Only `save` writes, and it checks what it's about to replace.
-claim never uses files except [files.read, PlanFile.save]
+// Only these two write, and each checks what it's about to replace.
+claim never uses files except [files.read, PlanFile.save, schedule_file.save]
 
 // How long the program has to finish after a signal such as SIGTERM.
 const time_to_stop = 5s
 const save_interval = 300ms
 
-type State { app: App, file: PlanFile, save_problem: Text? = none }
+type State { app: App, file: PlanFile, plan_name: Setting, save_problem: Text? = none }
 
 // A save that fails stays on the screen, and is tried again.
 fn autosave(path: Path, edit state: State) {
@@ -44,12 +46,29 @@ fn autosave(path: Path, edit state: State) {
   }
 }
 
+// This runs before the next key is read, so a schedule can't be lost to a quick q.
+fn write_schedule(plan_name: Setting, edit app: App) {
+  text = app.unwritten_schedule.take() else return
+  name = schedule_file.save(plan_name, text) catch e {
+    app.notice = match e {
+      schedule_file.Obstacle(obstacle) => "The schedule wasn't written: {obstacle}."
+      // The path is left out, since a long one would push the reason off the screen.
+      io.Error(failure) => "The schedule wasn't written: {failure.reason}."
+    }
+
+    return
+  }
+
+  app.notice = "Wrote {name}"
+}
+
 // Takes over the terminal, runs the view until it ends, and then puts the terminal back.
 fn run_on_screen(path: Path, edit state: State) -> ui.Ending {
   (ending, received) = terminal.full_screen(time_to_stop, screen => with ScreenIo = screen.io() {
     options = ui.Options { uses_mouse: false, uses_alt: false }
     ui.run(edit state, options, (edit draft, edit provider) => with ui.View = edit provider {
       view.show(edit draft.app)
+      write_schedule(draft.plan_name, edit draft.app)
       autosave(path, edit draft)
     })
   })
@@ -100,6 +119,6 @@ fn main() -> u8 {
   }
 
   drawing = saved else if options.example { example.tablet_factory() } else { Plan() }
-  var state = State { app: App(drawing), file }
+  var state = State { app: App(drawing), file, plan_name: options.file.setting() }
   edit_plan(path, edit state)
 }

@@ -1,8 +1,12 @@
 // These tests run the real main on a fake terminal. Time is simulated, so waiting takes no time.
+import file_details
 import sockets { FakeSignals }
 import system { FakeDisk, FakeEnv, FakeLog, FakeStdin, FakeStdout }
 import tasks
 import unix { FakeTerminal }
+import extra/tui
+import ./plan { Room }
+import ./plans { gowning_suite, room, suite_of }
 
 with Env = FakeEnv { vars: Map(), arguments: ["plan.json"] },
   Fs, Disk, FileInfo, FileControl = FakeDisk.new(),
@@ -136,4 +140,110 @@ test "it says so if there's no terminal" {
   Terminal.attached = false
   expect main() == 1 and Log.lines.any(line => line.contains("can't use the terminal"))
   expect not Fs.files.has("plan.json")
+}
+
+const heading = "Opening,From,From grade,From Pa,To,To grade,To Pa,Drop Pa\n"
+
+const gowning_schedule =
+  "{heading}door,Gowning,D,10,Lobby,U,0,10\ndoor,Corridor,D,15,Gowning,D,10,5\n"
+
+fn open_with(drawing: Plan, name: Setting = "plant.json") {
+  Env.arguments = [copy Str(name)]
+  Fs.files["{name}"] = plan_format.encode(drawing).into_bytes()
+}
+
+// Runs main, types each of `bursts` a second apart, and quits. Returns the screen after each.
+fn screens_after(bursts: [Str]) -> List<Text> {
+  for at, keys in bursts { Stdin.after(1s * (at + 1), keys) }
+  Stdin.after(1s * (bursts.size + 1), "q")
+  seen = tasks.map([true, false], is_main => {
+    if is_main {
+      expect main() == 0
+      return []
+    }
+
+    _ = tasks.sleep(500ms)
+    bursts.map(_ => {
+      _ = tasks.sleep(1s)
+      var screen = tui.Pane.new(80, 24, 0)
+      _ = screen.push(Stdout.out)
+      screen.frame(0).text()
+    })
+  })
+
+  seen[1]
+}
+
+test "w writes the schedule and names it, until the next key" {
+  run_as_written()
+  open_with(gowning_suite(:cascade))
+  screens = screens_after(["w", "\x1b[C"])
+  expect screens[0].contains("Wrote plant.csv") and not screens[1].contains("Wrote")
+  expect Fs.files["plant.csv"] == gowning_schedule
+}
+
+test "a schedule has the pressures at the last w, however fast the keys come" {
+  run_as_written()
+  open_with(gowning_suite(:cascade))
+  Stdin.after(1s, each("wq", "wgq", "gwuwgq"))
+  expect main() == 0 and Fs.files["plant.csv"] == gowning_schedule
+}
+
+fn mill_and_press() -> Plan {
+  suite_of(["Mill", "Press"].map(name => Room { name, grade: :d, purpose: :dusty }))
+}
+
+test "w writes nothing while no pressures work, and says so" {
+  run_as_written()
+  open_with(mill_and_press())
+  expect screens_after(["w"])[0].contains("No pressures work, so no schedule was written.")
+  expect Fs.files.keys() == ["plant.json"]
+}
+
+test "w works once an airlock is built, and the file stays when u takes that away" {
+  run_as_written()
+  open_with(mill_and_press())
+  screens = screens_after(["{"\x1b[C".repeat(5)}\x1b[Baw", "u", "w"])
+  expect screens[0].contains("Wrote plant.csv") and screens[2].contains("no schedule was written")
+  expect Fs.files["plant.json"] == plan_format.encode(mill_and_press())
+  expect Fs.files["plant.csv"]
+    == "{heading}door,Airlock 1,D,10,Mill,D,0,10\ndoor,Airlock 1,D,10,Press,D,0,10\n"
+}
+
+test "the schedule is named after the plan" {
+  run_as_written()
+  (plan_name, name): (Setting, Str) = each(("site.v2.json", "site.v2.csv"), ("site", "site.csv"))
+  open_with(suite_of([room("Store", :d)]), plan_name)
+  expect screens_after(["w"])[0].contains("Wrote {name}") and Fs.files[name] == heading
+}
+
+test "in a folder that can't be written to, w says why, and the arrows still work" {
+  run_as_written()
+  open_with(gowning_suite(:cascade))
+  file_details.chmod(".", 0o555)
+  screens = screens_after(["w", "\x1b[C".repeat(6)])
+  expect screens[0].contains("The schedule wasn't written: access is denied.")
+  expect screens[1].contains("Gowning: grade D") and Fs.files.keys() == ["plant.json"]
+}
+
+test "w says so if its file holds something else" {
+  run_as_written()
+  open_with(gowning_suite(:cascade))
+  Fs.files["plant.csv"] = copy "shopping list".bytes
+  expect screens_after(["w"])[0].contains("wasn't written: something else is in plant.csv.")
+  expect Fs.files["plant.csv"] == "shopping list"
+}
+
+test "w leaves a plan whose name ends in .csv" {
+  run_as_written()
+  open_with(gowning_suite(:cascade), "plant.csv")
+  expect screens_after(["w"])[0].contains("wasn't written: it would have the plan's own name.")
+  expect Fs.files["plant.csv"] == plan_format.encode(gowning_suite(:cascade))
+}
+
+test "a w in a room's name writes no schedule" {
+  run_as_written()
+  open_with(suite_of([room("Store", :d)]))
+  expect screens_after(["nWash row\r"])[0].contains("Wash row: grade D")
+  expect Fs.files.keys() == ["plant.json"]
 }
