@@ -91,6 +91,15 @@ pub fn App.jump(edit self, step: Int) {
 }
 
 pub fn App.ask_for_schedule(edit self) {
+  // The schedule comes from the review that's on the screen.
+  claim if @work.report.verdict is :assigned(levels) {
+    succeeds and @unwritten_schedule == schedule.encode(@work.drawing.value, levels)
+  } else {
+    fails and @unwritten_schedule == old @unwritten_schedule
+  }
+
+  claim identical(@work, old @work)
+
   :assigned(levels) = @report().verdict else fail Refusal.needs_pressures
   @unwritten_schedule = schedule.encode(@drawing(), levels)
 }

@@ -1,6 +1,8 @@
 // The door schedule: each door and hatch of a plan with its pressures, as CSV.
+part schedule_spec
+
 import csv
-import ./grid { Edge }
+import ./grid { Edge, Tile }
 import ./picture
 import ./plan { Plan }
 import ./plant { Grade, Opening }
@@ -22,16 +24,27 @@ pub fn encode(drawing: Plan, levels: [Int]) -> Text {
 
 // Returns true if a file has the form that `encode` gives, with no notes or columns added.
 pub fn is_schedule(contents: [u8]) -> Bool {
+  claim if result { contents.starts_with(heading) }
+
   body = contents.strip_prefix(heading)?.utf8() else return false
   rows = csv.rows(body, ',') catch csv.ParseError(_) { return false }
   rows.all(row => row.size == column_count and Opening.from_name(row[0]) is not none)
 }
 
 fn lines(drawing: Plan, levels: [Int]) -> List<Line> {
+  claim result.size == drawing.doors.size
+  claim every at, edge in doors_in_order(drawing) { describes(result[at], drawing, levels, edge) }
+
+  // Nobody is sent to balance a door the wrong way round.
+  claim every line in result { line.from.pascals >= line.to.pascals }
+
   doors_in_order(drawing).map(edge => line_at(drawing, levels, edge))
 }
 
 fn doors_in_order(drawing: Plan) -> List<Edge> {
+  claim is_permutation(result, drawing.doors.keys())
+  claim every at in 1..result.size { is_in_order(result[at - 1], result[at]) }
+
   drawing.doors.keys().sorted_by(edge => {
     cell = picture.center_of(:edge(edge))
     (cell.row, cell.column)

@@ -1,4 +1,3 @@
-import ./grid { Tile }
 import ./plan { Door, Room }
 import ./plans { airlock, below, right_of, room, row_of, suite_of }
 import ./review { Review }

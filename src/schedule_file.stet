@@ -20,6 +20,9 @@ pub Obstacle is Shown {
 
 // Returns the name of the file that it wrote, without its folder.
 pub fn save(plan_name: Setting, text: Str) -> FileName {
+  claim never uses files except [io.update]
+  claim if succeeds { io.update returned _ }
+
   plan_path: Path = "{plan_name}"
   path: Path = "{plan_name.with_extension("csv") else fail Obstacle.no_name}"
   name = path.name() else fail Obstacle.no_name
@@ -28,6 +31,9 @@ pub fn save(plan_name: Setting, text: Str) -> FileName {
   if plan_path.name() == name { fail Obstacle.same_name_as_plan }
 
   io.update(path, wait: max_wait, found => {
+    claim if succeeds and found is some(contents) { schedule.is_schedule(contents) }
+    claim if succeeds { result == text.bytes }
+
     if found is some(contents) and not schedule.is_schedule(contents) {
       fail Obstacle.other_file(name)
     }

@@ -1,0 +1,27 @@
+// What a schedule has to say, in terms of the drawing.
+part of schedule
+
+// Top to bottom, and then left to right. A tile's side is above its bottom.
+spec fn is_in_order(first: Edge, second: Edge) -> Bool {
+  if first.tile.y != second.tile.y { return first.tile.y < second.tile.y }
+  if first.side != second.side { return first.side is :right }
+  first.tile.x <= second.tile.x
+}
+
+spec fn is_end_at(end: End, drawing: Plan, levels: [Int], tile: Tile) -> Bool {
+  room = drawing.room_at(tile)
+  end.name == drawing.rooms[room].name
+    and end.grade == drawing.rooms[room].grade
+    and levels.get(room) == end.pascals
+}
+
+// The line goes from the room on the left or above, unless the air comes the other way.
+spec fn describes(line: Line, drawing: Plan, levels: [Int], edge: Edge) -> Bool {
+  is_forward = is_end_at(line.from, drawing, levels, edge.tile)
+    and is_end_at(line.to, drawing, levels, edge.far_tile())
+    and line.from.pascals >= line.to.pascals
+  is_backward = is_end_at(line.from, drawing, levels, edge.far_tile())
+    and is_end_at(line.to, drawing, levels, edge.tile)
+    and line.from.pascals > line.to.pascals
+  drawing.doors.get(edge)?.opening == line.opening and (is_forward or is_backward)
+}
