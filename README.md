@@ -34,9 +34,18 @@ In the example, doors 1 to 3 each need 10 Pa, and hatch 4 won't open against mor
 | add a door or a hatch | `d` or `h`, on a wall |
 | trace a route for staff or materials | `s` or `m`, arrows, Enter |
 | change the required differences and limits | `o` |
+| write the door schedule, for a spreadsheet | `w` |
 | erase, undo, quit | `x`, `u`, `q` |
 
 Air passes through a cascade (`CAS` on the drawing), leaves a bubble (`BUB`) at every door, and enters a sink (`SNK`) at every door, each by at least the airlock drop in the rules. A plain airlock asks for nothing. A `?` marks any airlock's door that has less than that drop, and a cascade that the rules don't send air through. Advice names a kind as well as a grade. It isn't saved, so what's promised of it holds within one run.
+
+While pressures work, `w` writes the door schedule beside the plan, so `factory.json` gives `factory.csv`. It has a line for each door and hatch, top to bottom and then left to right:
+
+    Opening,From,From grade,From Pa,To,To grade,To Pa,Drop Pa
+    door,Gowning,D,10,Lobby,U,0,10
+    door,Corridor,D,15,Gowning,D,10,5
+
+Air goes from From to To, and in still air From is the room on the left or above. Each `w` replaces the last schedule, so keep your own changes in a copy. If any other file has that name, it's left alone and the screen says so.
 
 ## What's proved
 These hold for any drawing and any rules, if the program gives an answer.
@@ -60,12 +69,16 @@ These hold for any drawing and any rules, if the program gives an answer.
 **Routes**
 - Every step of every route that skips a grade is flagged, at the edge that it crosses. A skip is flagged nowhere else.
 
+**The door schedule**
+- `w` makes one exactly when pressures work, from the current drawing and its pressures. It changes neither the drawing nor what `u` would undo.
+- It has one line for each door and hatch, top to bottom and then left to right, with the names, grades and pressures of the rooms on its two sides. From is the room at the higher pressure, or in still air the one on the left or above. Turning those lines into text, with the drop, is only tested.
+
 **The drawing and its file**
 - The pressures and findings are those of the current drawing, after any change, undo or redo. Each door is always in a wall.
-- Only one function writes a file. It agrees to replace one only if that holds what this run read as a plan, or tried to save. The library can still miss a change that another program makes in the instant before the new file takes its place.
+- Only two functions write files. The plan's agrees to replace one only if that holds what this run read as a plan, or tried to save. The schedule's agrees only if it begins with a schedule's heading. The library can still miss a change that another program makes in the instant before the new file takes its place.
 - When the screen closes after a change, the last save succeeds, or else the plan is printed. The exit code is then 1, unless a signal stopped the program.
 
-The proofs stop at the list of pressures and findings, before the screen, and at the call that saves, before the disk. They share with the code the one line that looks up a tile's room.
+The proofs stop at the list of pressures and findings, before the screen, at the schedule's lines, before their text, and at the call that saves, before the disk. They share with the code the one line that looks up a tile's room.
 
 ## What's only tested
 - Painting the pressures, kinds, arrows, chain, advice and flags in the right places, and their words. Tests read generated factories back off the screen, and labels wherever the screen cuts them.
@@ -74,5 +87,6 @@ The proofs stop at the list of pressures and findings, before the screen, and at
 - That fresh advice removes a door only if no airlocks, one to a door, could keep it, and which grade and kind an airlock is given, by advice or by `a`. The proofs alone would allow advice that only removes doors. The search is compared with trying every set of airlocks on small plants.
 - That building the advised airlocks one at a time, in any order, ends the conflict if there's space for them, and that `a` finds a place where there is one. That the rest of the advice stays as it was, with its kinds, while you build or redraw.
 - That a chain is a loop that passes each room only once, how many pascals it conflicts by, the kinds that it names, that those two warnings about airlocks are given only where they're due, the other warnings, and the flags for a route that meets a wall or a hatch.
+- The schedule's text, its file's name, that it's written before the next key, and what the screen says of it. That `w` spares a schedule with notes added, and a plan named `.csv`. Tests compare the schedules of generated factories with what's on the screen.
 - The keys, undo, and that each room stays in one piece.
 - That what's saved reads back as the same plan, and that it's saved as you go. Tests cover a failing disk, a kill, a power loss, and two runs that save at once.
