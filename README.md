@@ -48,7 +48,9 @@ While pressures work, `w` writes the door schedule beside the plan, so `factory.
 Air goes from From to To, and in still air From is the room on the left or above. Each `w` replaces the last schedule, so keep your own changes in a copy. If any other file has that name, it's left alone and the screen says so.
 
 ## What's proved
-These hold for any drawing and any rules, if the program gives an answer.
+These hold for any drawing and any rules, if the program gives an answer. How soon it answers isn't proved.
+
+The proofs are about what the program works out from the drawing and the rules. Reading your keys and your file, painting the screen, and the text that goes into a file are only tested.
 
 **Pressures**
 - They're whole numbers that meet the required difference at every door and hatch of the drawing, between the rooms on its two sides, and keep within its maximum. A flow that you set goes the way that you set it. The outside is at 0, and each room is at its fixed pressure, or else within the rules' range.
@@ -62,23 +64,24 @@ These hold for any drawing and any rules, if the program gives an answer.
 - If pressures work, it reports no chain and gives no advice.
 
 **Airlocks**
-- With all of the advice followed, some pressures work. With any one part left out, none do. Here an airlock is a room of the advised grade and kind, with a door to each side. The proof rests on the search running the solver on its own advice, so this is checked on every call.
+- The advice is a list of airlocks to build and doors to remove. With all of it followed, some pressures work. With any one part left out, none do. The program checks this each time that it gives advice. It counts an airlock as a room of the advised grade and kind, with a door to each side, and doesn't ask whether there's space to build it.
 - Each part of that advice is reported at its own door, and no other advice is.
-- If `a` builds an airlock where one is advised, it has the advised grade and kind. It takes one tile beside the door, gets a second door of the same kind, keeps a flow that you set on the door by which its air leaves, and changes no other door or room.
+- If `a` builds an airlock where one is advised, it has the advised grade and kind. It takes one tile beside the door or hatch, and gets a second one like it. A flow that you set there goes on the one by which its air leaves the airlock. No other door or room changes.
 
 **Routes**
-- Every step of every route that skips a grade is flagged, at the edge that it crosses. A skip is flagged nowhere else.
+- Every step of every route that skips a grade is flagged, at the door, hatch or wall that it crosses. A skip is flagged nowhere else.
 
 **The door schedule**
-- `w` makes one exactly when pressures work, from the current drawing and its pressures. It changes neither the drawing nor what `u` would undo.
-- It has one line for each door and hatch, top to bottom and then left to right, with the names, grades and pressures of the rooms on its two sides. From is the room at the higher pressure, or in still air the one on the left or above. Turning those lines into text, with the drop, is only tested.
+- A schedule is worked out when you ask for one and pressures work, and never otherwise. It comes from the current drawing and its pressures, and changes neither the drawing nor what `u` would undo.
+- It has one line for each door and hatch, top to bottom and then left to right, with the names, grades and pressures of the rooms on its two sides. From is the room at the higher pressure, or in still air the one on the left or above.
+- Working out the Drop Pa column, and getting those lines into the file, are only tested.
 
 **The drawing and its file**
 - The pressures and findings are those of the current drawing, after any change, undo or redo. Each door is always in a wall.
-- Only two functions write files. The plan's agrees to replace one only if that holds what this run read as a plan, or tried to save. The schedule's agrees only if it begins with a schedule's heading. The library can still miss a change that another program makes in the instant before the new file takes its place.
-- When the screen closes after a change, the last save succeeds, or else the plan is printed. The exit code is then 1, unless a signal stopped the program.
+- The program writes files only to save a plan or a schedule. A plan replaces only a file that holds what this run read as a plan, or tried to save. A schedule replaces only a file that begins with a schedule's heading, which may be one that you've edited, or another plan's. Either can miss a change that another program makes in the instant before the file is replaced.
+- When the screen closes after a change, there's one last save. If that fails, the plan is printed and the exit code is 1, unless a signal stopped the program. That a save writes your latest drawing is only tested.
 
-The proofs stop at the list of pressures and findings, before the screen, at the schedule's lines, before their text, and at the call that saves, before the disk. They share with the code the one line that looks up a tile's room.
+The proofs and the program look up a tile's room by the same line of code, so a mistake in that line could go unnoticed.
 
 ## What's only tested
 - Painting the pressures, kinds, arrows, chain, advice and flags in the right places, and their words. Tests read generated factories back off the screen, and labels wherever the screen cuts them.
@@ -87,6 +90,6 @@ The proofs stop at the list of pressures and findings, before the screen, at the
 - That fresh advice removes a door only if no airlocks, one to a door, could keep it, and which grade and kind an airlock is given, by advice or by `a`. The proofs alone would allow advice that only removes doors. The search is compared with trying every set of airlocks on small plants.
 - That building the advised airlocks one at a time, in any order, ends the conflict if there's space for them, and that `a` finds a place where there is one. That the rest of the advice stays as it was, with its kinds, while you build or redraw.
 - That a chain is a loop that passes each room only once, how many pascals it conflicts by, the kinds that it names, that those two warnings about airlocks are given only where they're due, the other warnings, and the flags for a route that meets a wall or a hatch.
-- The schedule's text, its file's name, that it's written before the next key, and what the screen says of it. That `w` spares a schedule with notes added, and a plan named `.csv`. Tests compare the schedules of generated factories with what's on the screen.
-- The keys, undo, and that each room stays in one piece.
+- The schedule's text, its file's name, that it's written before the next key, and what the screen says of it. That `w` spares a plan named `.csv`, and a schedule with extra columns or lines of notes. It doesn't spare a note that's typed into one of the eight cells. Tests compare the schedules of generated factories with what's on the screen.
+- The keys, the dialog that shows and changes the rules, undo, and that each room stays in one piece.
 - That what's saved reads back as the same plan, and that it's saved as you go. Tests cover a failing disk, a kill, a power loss, and two runs that save at once.
