@@ -37,3 +37,49 @@ Each of these was seen, and each is as README.md, NOTES.md or the ticket says.
 - **Time:** random plans of up to 400 rooms, a search for slow plans, repeating rows, and a room of 501 by 501 tiles.
 - **Files,** in the built program: 25 odd file names, links, a pipe or a folder in the schedule's place, a plan that's empty, cut short, replaced or removed, two runs at once, and a hangup just after a change. A folder that can't be written to wasn't tried, since the review ran as root.
 - **The screen:** the example, `w` in each mode and just before `q`, undo and redo, pastes, names with quotes, line breaks, escapes and wide letters, and terminals down to 1 by 1.
+
+## 2027-01-08, a second look
+One small bug was found, in the advice. No wrong pressure, lost drawing or panic was found. The freeze above isn't fixed, and wasn't tried again.
+
+### Bug: renaming an airlock changes the advice, so one that's built turns out needless
+**Input.** Four rooms with the default rules. This writes them as `four.json`:
+
+```python
+import json
+tile = lambda x, y: {"x": x, "y": y}
+square = lambda x, y: [tile(x + i, y + j) for j in range(3) for i in range(3)]
+rooms = [
+    {"room": {"name": "Fill", "grade": "b", "fixed": 45}, "tiles": square(0, 0)},
+    {"room": {"name": "Store", "grade": "d"}, "tiles": square(3, 0)},
+    {"room": {"name": "Entry", "grade": "a", "purpose": "airlock", "kind": "bubble"}, "tiles": square(0, 3)},
+    {"room": {"name": "Mill", "grade": "c", "purpose": "dusty"}, "tiles": square(3, 3)},
+]
+edges = [(2, 1, "right"), (1, 2, "bottom"), (2, 4, "right"), (1, 5, "bottom"), (5, 4, "right"), (4, 5, "bottom")]
+doors = [{"edge": {"tile": tile(x, y), "side": side}, "door": {}} for x, y, side in edges]
+json.dump({"rules": {}, "rooms": rooms, "doors": doors, "routes": []}, open("four.json", "w"))
+```
+
+1. Run `tmp/main four.json`. Four airlocks are advised.
+2. Press `a` at Mill's right door, and at Entry's bottom door. Two are left: a B sink between Fill and Entry, and a D bubble at Mill's bottom door.
+3. Move into Entry, press `n`, and name it `Gowning`.
+4. Build the airlocks that are shown.
+
+**Right answer.** A name changes nothing about the air, so the two that were left stay advised, as they do if Mill is renamed. Rule 5 in NOTES.md promises that within one run, none of the airlocks that I'm shown and build could have been left out. NOTES.md does allow fresh advice when "a room's settings change", but it makes no such exception to rule 5.
+
+**What it did.** At step 3, with no word, the bubble at Mill's bottom door was replaced by a B cascade between Gowning and Mill. After step 4, the airlock at Mill's right door is needless: extend Mill over it with `e`, and pressures still work. `u` just after step 3 brings the earlier advice back.
+
+It's rare. On 3.8 million random plans of 4 to 12 rooms, the drawn airlocks were renamed before each piece of advice was followed. The advice changed in about 21,700, and in 982 of those a built airlock or a removed door turned out needless. Renaming the other rooms in those 982 changed nothing.
+
+### For the owner to decide
+Each of these was seen, and neither README.md nor NOTES.md rules it out. The numbers go on from the list above.
+
+7. **A run that has an old plan open writes old numbers over a newer schedule.** With a plan open twice, one run changed Lab from D to C, pressed `w` and quit. `w` in the other said "Wrote two.csv", and put Lab back to D and 10 Pa in the schedule. Nothing said that the plan's file had changed. Should `w` warn of that?
+8. **Erasing an airlock leaves a hole that counts as the outside.** Build the airlock of the ticket's case 4, and press `x` in it. Its tile, walled in on all sides, is now at 0 Pa with both doors. The screen says "Pressures work", with two warnings of dirtier air, and the schedule has Mill and Press drawing air from `Outside`. Should the tile go back to its room, or a walled-in outside be flagged?
+9. **Cutting can give two rooms one name.** Cut a piece off Hall with `c`, and then another. Both are `Hall (2)`, and their doors had identical lines in the schedule. Two doors between the same rooms can't be told apart either, in the schedule or in the words of the advice. Should names be unique, and doors numbered?
+10. **The rules' box can hide a pressure's sign.** At 120 columns, its edge left `10` showing of a room's `U -10`, just when the rules are being changed to see their effect.
+
+### What was tried
+- **Drawing:** 884 random runs of keys in the built program, typed in bursts while the terminal was resized. Each saved plan matched a separate model of rooms, cuts, doors, flows, names, rules, routes, undo and redo. The model leaves out `a`, Tab, and cuts into equal pieces.
+- **Following advice:** 28,000 plants of corridors or grids, of up to 108 rooms, with usual rules, through an uncommitted caller. Up to 12 steps were followed in each, and the rest of the advice always stayed. A search for a slow step among 60 rooms found none over 31 ms.
+- **Files:** a folder and a plan that can't be written to, which the last review left out. Both say why, and the plan is printed at the end. Also 16 hand-edited plans, such as a repeated or misspelt key, two plans in one file, and a name of a million letters. Each opened, or was refused and left alone.
+- **The terminal:** saving while a key is held on 900 rooms, then a hangup. Ctrl-Z, SIGTERM, SIGINT, SIGQUIT or a closed terminal just after a change, and each kept it. Also odd answers for a fixed pressure, odd values of `TERM`, and a terminal with no size.
