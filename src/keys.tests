@@ -1,8 +1,9 @@
 import ./desk { Desk }
 import ./example
-import ./plan { Plan }
+import ./grid { Tile }
+import ./plan { Door, Plan, Room }
 import ./plan_format
-import ./plans { gowning_suite, row_of }
+import ./plans { airlock, below, gowning_suite, right_of, room, row_of, suite_of }
 import ./plant
 
 test "two rooms and a door are drawn from nothing" {
@@ -28,6 +29,50 @@ test "a room is extended, cut and erased, and each is undone" {
     _ = user.press(keys)
     expect user.state.drawing().floor.size == tiles
   }
+}
+
+fn Desk.press_at(edit self, place: grid.Place, keys: Str) -> Text {
+  @state.cursor = place
+  @press(keys)
+}
+
+fn Desk.schedule_rows(edit self) -> List<Text> {
+  _ = @press("w")
+  text = @state.unwritten_schedule else panic("no pressures work")
+  text.lines()[1..].map(line => "{line}")
+}
+
+test "erasing an airlock brings back the conflict that it settled, and u brings back the airlock" {
+  var drawing = suite_of(["Mill", "Press"].map(name => Room { name, grade: :d, purpose: :dusty }))
+  y = each(1, 0)
+  drawing.remove_door(right_of(2, 1))
+  drawing.put_door(right_of(2, y), Door {})
+  var user = Desk(drawing)
+  expect user.press_at(:edge(right_of(2, y)), "a").contains("Pressures work")
+  built = copy user.state.drawing()
+
+  expect user.press("←x").contains("No pressures work") and user.state.drawing() == drawing
+  expect user.press("w").contains("no schedule was written")
+  expect user.state.unwritten_schedule is none
+  expect user.press("u").contains("Pressures work") and user.state.drawing() == built
+}
+
+test "of rooms that share as much wall with an erased airlock, the one above gets its floor" {
+  var drawing = suite_of([room("Wash", :d), airlock("Lock", :d, :plain), room("Store", :d)])
+  for x in [2, 5] { drawing.remove_door(right_of(x, 1)) }
+  drawing.add_room(room("Hall", :d), grid.rectangle(Tile(0, 3), Tile(8, 5)))
+  drawing.add_room(room("Lab", :c), grid.rectangle(Tile(0, -3), Tile(8, -1)))
+  for y in [-1, 2] { drawing.put_door(below(4, y), Door {}) }
+  var user = Desk(drawing)
+  expect user.press_at(:tile(Tile(4, 1)), "x").contains("Lab: grade C")
+  expect user.schedule_rows() == ["door,Lab,C,20,Hall,D,10,10"]
+}
+
+test "an erased airlock that has most of its wall on the outside becomes outside" {
+  var user = Desk(gowning_suite(:cascade))
+  expect user.press_at(:tile(Tile(4, 1)), "x").contains("Outside: grade U")
+  expect user.schedule_rows()
+    == ["door,Lobby,U,0,Outside,U,0,0", "door,Corridor,D,10,Outside,U,0,10"]
 }
 
 test "a pressure is fixed, refused and freed" {
