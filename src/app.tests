@@ -183,3 +183,80 @@ test "advice keeps its kind while I redraw, until a room's settings change" {
   state.next_kind()
   expect advice_shown(state) == [(:needs_airlock(:d, :bubble), door)]
 }
+
+// Returns a small square of rooms of any shape, with holes, and with doors in about half its walls.
+fn patchwork(edit dice: random.Rng) -> Plan {
+  var drawing = Plan()
+  for _ in 0..12 {
+    corner = Tile(dice.below(5), dice.below(5))
+    other = Tile(dice.below(5), dice.below(5))
+    purpose = Purpose.all[dice.below(3)]
+    drawing.add_room(Room { name: "R", grade: :d, purpose }, grid.rectangle(corner, other))
+  }
+
+  for edge in patchwork_edges() {
+    if drawing.is_wall(edge) and dice.below(2) == 0 {
+      drawing.put_door(edge, Door { flow: Flow.all.get(dice.below(8)) })
+    }
+  }
+
+  drawing
+}
+
+// These are in a schedule's order.
+fn patchwork_edges() -> List<Edge> {
+  var edges = List<Edge>()
+  for y in -1..5 {
+    for x in -1..5 { edges.push(right_of(x, y)) }
+    for x in -1..5 { edges.push(below(x, y)) }
+  }
+
+  edges
+}
+
+// Says from the ticket's words who gets an erased room's floor.
+fn expected_heir(drawing: Plan, erased: Size) -> Size {
+  if drawing.rooms[erased].purpose is not :airlock { return outside }
+  beyond_each_wall = patchwork_edges().filter_map(edge => {
+    (near, far) = drawing.rooms_beside(edge)
+    if near == far {
+      none
+    } else if near == erased {
+      far
+    } else if far == erased {
+      near
+    } else {
+      none
+    }
+  })
+
+  shares = beyond_each_wall.map(room => beyond_each_wall.count(other => other == room))
+  for at, room in beyond_each_wall {
+    if room != outside and shares[at] == shares.max() { return room }
+  }
+
+  outside
+}
+
+test "x changes only the erased room's floor, and the doors whose wall goes" (seed: u64) {
+  var dice = random.new(seed)
+  before = patchwork(edit dice)
+  for erased, tiles in before.tiles_by_room() {
+    var state = App(before)
+    state.cursor = :tile(tiles.first() else continue)
+    state.erase()
+    after = state.drawing()
+    heir = expected_heir(before, erased)
+    for tile in grid.rectangle(Tile(0, 0), Tile(4, 4)) {
+      owner = if tiles.has(tile) { heir } else { before.room_at(tile) }
+      expect after.room_at(tile) == owner - Int(owner > erased)
+      expect after.rooms[after.room_at(tile)] == before.rooms[owner]
+    }
+
+    var doors = copy before.doors
+    doors.retain((edge, _) => not [(erased, heir), (heir, erased)].has(before.rooms_beside(edge)))
+    expect after.doors == doors
+    state.undo()
+    expect state.drawing() == before
+  }
+}

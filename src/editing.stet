@@ -153,6 +153,13 @@ pub fn App.build_airlock(edit self) {
 }
 
 pub fn App.erase(edit self) {
+  // An airlock that has rooms on all sides leaves no piece of the outside in its place.
+  claim if (old self).room() is some(at) and (old @work).drawing.value.is_inner_airlock(at) {
+    every tile, room in (old @work).drawing.value.floor {
+      room != at or @work.drawing.value.room_at(tile) != outside
+    }
+  }
+
   if @door() is some((edge, _)) { return @change(drawing => drawing.remove_door(edge)) }
   at = @room() else fail Refusal.nothing_to_erase
   @change(drawing => drawing.give_tiles(outside, drawing.tiles_by_room()[at]))

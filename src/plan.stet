@@ -93,6 +93,13 @@ pub fn Plan.is_wall(self, edge: Edge) -> Bool {
   near != far
 }
 
+// The room is an airlock with rooms on all sides.
+pub spec fn Plan.is_inner_airlock(self, room: Size) -> Bool {
+  @rooms.get(room)?.purpose == :airlock and every tile, owner in @floor {
+    owner != room or every next in tile.neighbors() { @room_at(next) != outside }
+  }
+}
+
 pub fn Plan.tiles_by_room(self) -> List<List<Tile>> { tiles_of_each(@rooms.size, @floor) }
 
 fn tiles_of_each(room_count: Size, floor: Map<Tile, Size>) -> List<List<Tile>> {
