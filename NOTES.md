@@ -14,6 +14,7 @@
 7. In any pressures I'm given, air leaves a bubble and enters a sink at every door, by at least the airlock drop, and passes through a cascade unless I'm warned.
 8. No airlock's door is left with less than the airlock drop without a warning.
 9. A schedule lists every door and hatch once, with the pressures that the screen gave when I pressed `w`.
+10. Erasing an airlock that has rooms on all sides never leaves a piece of the outside in its place.
 
 ## Other rules
 - The grades are U (unclassified), D, C, B and A, from dirtiest to cleanest. The outside is U.
@@ -36,7 +37,7 @@
 - Building an airlock takes one tile from either side of the door. It's refused if that would take a whole room, cut one in two, or take another door. In a small room, one airlock can use up the place for the next.
 - A skip counts both ways, so a route from B to D is flagged like one from D to B.
 - A route can't be traced through a wall, or for staff through a hatch. If a later change puts one in its way, it's flagged there.
-- A new room is grade D, and covers whatever was there. A room that's cut in two becomes two rooms, a door goes when its wall does, and any tile with no room is outside.
+- A new room is grade D, and covers whatever was there. A room that's cut in two becomes two rooms, and a door goes when its wall does.
 - If a save finds that something else has changed the file, or that it can't be written, the screen says "Not saved". A plan that I've changed is saved once more at the end. If that fails, the plan is printed, and the exit code is 1, unless a signal stopped the program, which then ends by that signal.
 - A file counts as an earlier schedule if it has the exact heading, then only rows of eight cells that begin with `door` or `hatch`. So one with added notes or columns stays, as does one that a spreadsheet has saved with other line endings. A plan whose own name ends in `.csv` gets no schedule.
 - In a schedule, doors are level if they're on the same row of the screen, so a door in a side wall comes before one in the wall below it. A name with a line break is quoted too. A dot that begins the plan's name doesn't start an ending.

@@ -37,6 +37,8 @@ In the example, doors 1 to 3 each need 10 Pa, and hatch 4 won't open against mor
 | write the door schedule, for a spreadsheet | `w` |
 | erase, undo, quit | `x`, `u`, `q` |
 
+A tile with no room counts as outside, at 0 Pa, even when it's walled in. Cutting with `c` leaves such tiles, and so does erasing a room that isn't an airlock. An erased airlock's floor goes to the neighbor that shares the most wall with it, counting the outside as one neighbor. In a tie a room beats the outside, and among rooms the one whose shared wall comes first wins, top to bottom and then left to right.
+
 Air passes through a cascade (`CAS` on the drawing), leaves a bubble (`BUB`) at every door, and enters a sink (`SNK`) at every door, each by at least the airlock drop in the rules. A plain airlock asks for nothing. A `?` marks any airlock's door that has less than that drop, and a cascade that the rules don't send air through. Advice names a kind as well as a grade. It isn't saved, so what's promised of it holds within one run.
 
 While pressures work, `w` writes the door schedule beside the plan, so `factory.json` gives `factory.csv`. It has a line for each door and hatch, top to bottom and then left to right:
@@ -67,6 +69,7 @@ The proofs are about what the program works out from the drawing and the rules. 
 - The advice is a list of airlocks to build and doors to remove. With all of it followed, some pressures work. With any one part left out, none do. The program checks this each time that it gives advice. It counts an airlock as a room of the advised grade and kind, with a door to each side, and doesn't ask whether there's space to build it.
 - Each part of that advice is reported at its own door, and no other advice is.
 - If `a` builds an airlock where one is advised, it has the advised grade and kind. It takes one tile beside the door or hatch, and gets a second one like it. A flow that you set there goes on the one by which its air leaves the airlock. No other door or room changes.
+- Erasing an airlock that has rooms on all sides leaves none of its tiles outside. Which room gets them, and which doors go, are only tested.
 
 **Routes**
 - Every step of every route that skips a grade is flagged, at the door, hatch or wall that it crosses. A skip is flagged nowhere else.

@@ -162,7 +162,7 @@ pub fn App.erase(edit self) {
 
   if @door() is some((edge, _)) { return @change(drawing => drawing.remove_door(edge)) }
   at = @room() else fail Refusal.nothing_to_erase
-  @change(drawing => drawing.give_tiles(outside, drawing.tiles_by_room()[at]))
+  @change(drawing => drawing.erase_room(at))
 }
 
 // Up and down choose a rule, and left and right change it.

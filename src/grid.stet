@@ -47,6 +47,9 @@ pub fn Edge.is_on_sheet(self) -> Bool {
   -reach - 1 <= @tile.x <= reach and -reach - 1 <= @tile.y <= reach
 }
 
+// Sorts edges top to bottom, and then left to right. A tile's side is above its bottom.
+pub fn Edge.reading_order(self) -> (Int, Bool, Int) { (@tile.y, @side is :bottom, @tile.x) }
+
 pub fn Edge.far_tile(self) -> Tile {
   claim result.x == @tile.x + Int(@side is :right) and result.y == @tile.y + Int(@side is :bottom)
 
@@ -93,10 +96,25 @@ pub fn pieces(tiles: [Tile]) -> List<List<Tile>> {
     every tile in piece { tiles.has(tile) }
   }
 
+  claim every tile in tiles {
+    any piece in result { piece.has(tile) }
+  }
+
   var unvisited = Set.of(tiles), found = List<List<Tile>>()
-  for seed in tiles {
+  for at, seed in tiles {
+    invariant every tile in tiles[..at] { not unvisited.has(tile) }
+    invariant every tile in tiles {
+      unvisited.has(tile) or any done in found { done.has(tile) }
+    }
+
     var piece = List<Tile>(), waiting: List<Tile> = [seed]
     while waiting.pop() is some(tile) {
+      invariant every each in tiles[..at] { not unvisited.has(each) }
+      invariant waiting == [seed] or not unvisited.has(seed)
+      invariant every each in tiles {
+        unvisited.has(each) or piece.has(each) or any done in found { done.has(each) }
+      }
+
       if not unvisited.has(tile) { continue }
       _ = unvisited.swap_remove(tile)
       piece.push(tile)

@@ -108,6 +108,8 @@ fn tiles_of_each(room_count: Size, floor: Map<Tile, Size>) -> List<List<Tile>> {
     every tile in tiles { floor.get(tile) == room }
   }
 
+  claim every tile, room in floor { room < room_count and result[room].has(tile) }
+
   var tiles = List.filled(room_count, List<Tile>())
   for tile, room in floor { tiles[room].push(tile) }
   tiles
@@ -135,11 +137,60 @@ pub fn Plan.split_off(edit self, take room: Room, tile: Tile) -> Bool {
 // Moves tiles into a room. Giving them to the outside erases them. A door goes when its wall does.
 pub fn Plan.give_tiles(edit self, room: Size, tiles: [Tile]) {
   require room < @rooms.size and tiles.all(tile => tile.is_on_sheet())
+  claim every tile in tiles { room == outside or @room_at(tile) != outside }
 
-  for tile in tiles { @floor[tile] = room }
+  for at, tile in tiles {
+    invariant every done in tiles[..at] { @floor.get(done) == room }
+
+    @floor[tile] = room
+  }
+
   (rooms, floor) = tidied(@rooms, @floor)
   @doors.retain((edge, _) => floor.get(edge.tile) != floor.get(edge.far_tile()))
   (@rooms, @floor) = (rooms, floor)
+}
+
+// An airlock's floor goes to a neighbor, since a hole would give the rooms beside it a door to the
+// outside, and so hide their conflict.
+pub fn Plan.erase_room(edit self, room: Size) {
+  require outside < room < @rooms.size
+  claim if (old self).is_inner_airlock(room) {
+    every tile, owner in old @floor { owner != room or @room_at(tile) != outside }
+  }
+
+  tiles = @tiles_by_room()[room]
+  heir = if @rooms[room].purpose is :airlock { @main_neighbor(tiles) } else { outside }
+  @give_tiles(heir, tiles)
+}
+
+// Returns the neighbor that shares the most wall with a room's tiles. In a tie, a room beats the
+// outside, and then the one whose wall comes first wins.
+fn Plan.main_neighbor(self, tiles: [Tile]) -> Size {
+  claim any tile in tiles {
+    any next in tile.neighbors() { @room_at(next) == result }
+  }
+
+  var walls = List<(Tile, Tile)>(), lengths = Map<Size, Int>()
+  for tile in tiles {
+    invariant every wall in walls { tiles.has(wall.0) and wall.0.neighbors().has(wall.1) }
+
+    for next in tile.neighbors() {
+      invariant every wall in walls { tiles.has(wall.0) and wall.0.neighbors().has(wall.1) }
+
+      if @room_at(next) == @room_at(tile) { continue }
+      walls.push((tile, next))
+      lengths.increment(@room_at(next))
+    }
+  }
+
+  (_, beyond) = walls.min_by(
+    ((tile, next)) => (
+      -lengths[@room_at(next)],
+      @room_at(next) == outside,
+      Edge.between(tile, next).reading_order(),
+    )
+  ) else panic("a room has walls")
+  @room_at(beyond)
 }
 
 // A room that has been cut in two becomes two rooms, since the halves no longer share their air.
@@ -147,12 +198,24 @@ pub fn Plan.give_tiles(edit self, room: Size, tiles: [Tile]) {
 fn tidied(old_rooms: [Room], old_floor: Map<Tile, Size>) -> (List<Room>, Map<Tile, Size>) {
   claim result.0.size > outside and result.0[outside] == old_rooms[outside]
   claim every tile, room in result.1 { old_floor.has(tile) and outside < room < result.0.size }
+  claim every tile, room in old_floor { room == outside or result.1.has(tile) }
 
   var rooms: List<Room> = [old_rooms[outside]], floor = Map<Tile, Size>()
   for at, tiles in tiles_of_each(old_rooms.size, old_floor) {
+    invariant every tile, owner in old_floor { owner == outside or owner >= at or floor.has(tile) }
+
     if at == outside { continue }
     room = old_rooms[at]
-    for number, piece in grid.pieces(tiles) {
+    pieces = grid.pieces(tiles)
+    for number, piece in pieces {
+      invariant every tile, owner in old_floor {
+        owner == outside or owner >= at or floor.has(tile)
+      }
+
+      invariant every done in pieces[..number] {
+        every tile in done { floor.has(tile) }
+      }
+
       for tile in piece { floor[tile] = rooms.size }
       rooms.push(
         if number == 0 { room } else { Room { ..room, name: "{room.name} ({number + 1})" } }

@@ -3,7 +3,6 @@ part schedule_spec
 
 import csv
 import ./grid { Edge, Tile }
-import ./picture
 import ./plan { Plan }
 import ./plant { Grade, Opening }
 
@@ -45,10 +44,7 @@ fn doors_in_order(drawing: Plan) -> List<Edge> {
   claim is_permutation(result, drawing.doors.keys())
   claim every at in 1..result.size { is_in_order(result[at - 1], result[at]) }
 
-  drawing.doors.keys().sorted_by(edge => {
-    cell = picture.center_of(:edge(edge))
-    (cell.row, cell.column)
-  })
+  drawing.doors.keys().sorted_by(edge => edge.reading_order())
 }
 
 fn line_at(drawing: Plan, levels: [Int], edge: Edge) -> Line {
