@@ -5,8 +5,8 @@ import system { FakeDisk, FakeEnv, FakeLog, FakeStdin, FakeStdout }
 import tasks
 import unix { FakeTerminal }
 import extra/tui
-import ./plan { Room }
-import ./plans { gowning_suite, room, suite_of }
+import ./plan { Door, Room }
+import ./plans { gowning_suite, right_of, room, suite_of }
 
 with Env = FakeEnv { vars: Map(), arguments: ["plan.json"] },
   Fs, Disk, FileInfo, FileControl = FakeDisk.new(),
@@ -232,6 +232,43 @@ test "w says so if its file holds something else" {
   Fs.files["plant.csv"] = copy "shopping list".bytes
   expect screens_after(["w"])[0].contains("wasn't written: something else is in plant.csv.")
   expect Fs.files["plant.csv"] == "shopping list"
+}
+
+const regrade_corridor_and_write = "{"\x1b[C".repeat(12)}gw"
+
+test "w spares a schedule that has a reading typed into it, and says what to do" {
+  run_as_written()
+  open_with(gowning_suite(:cascade))
+  _ = screens_after(["w"])
+  (was, typed) = each(
+    (",5\n", ",7\n"),
+    (",5\n", ",12.5\n"),
+    (",5\n", ",measured 7 FAIL\n"),
+    ("Corridor,D", "Corridor,D?"),
+  )
+  edited = Fs.files["plant.csv"].replace(was, typed)
+  Fs.files["plant.csv"] = edited
+  screens = screens_after([regrade_corridor_and_write])
+  expect Fs.files["plant.csv"] == edited and screens[0].contains("move or delete plant.csv")
+}
+
+test "w writes the new pressures if the last schedule is untouched or deleted" {
+  run_as_written()
+  open_with(gowning_suite(:cascade))
+  _ = screens_after(["w"])
+  if each(false, true) { io.remove("plant.csv") }
+  expect screens_after([regrade_corridor_and_write])[0].contains("Wrote plant.csv")
+  expect Fs.files["plant.csv"]
+    == "{heading}door,Gowning,D,10,Lobby,U,0,10\ndoor,Corridor,C,20,Gowning,D,10,10\n"
+}
+
+test "w replaces a schedule that has a quoted name and a negative pressure" {
+  run_as_written()
+  var drawing = suite_of([Room { name: `Waste, "wet"`, grade: :unclassified, purpose: :dusty }])
+  drawing.put_door(right_of(2, 1), Door {})
+  open_with(drawing)
+  expect screens_after(["w", "nWaste\r", "w"])[2].contains("Wrote plant.csv")
+  expect Fs.files["plant.csv"] == "{heading}door,Outside,U,0,Waste,U,-10,10\n"
 }
 
 test "w leaves a plan whose name ends in .csv" {
