@@ -24,6 +24,11 @@ pub fn encode(drawing: Plan, levels: [Int]) -> Text {
 // Returns true if a file has the form that `encode` gives, with no notes or columns added.
 pub fn is_schedule(contents: [u8]) -> Bool {
   claim if result { contents.starts_with(heading) }
+  claim if result {
+    contents.strip_prefix(heading)?.utf8() is some(text)
+      and csv.rows(text, ',') returns found
+      and every row in found { could_be_written(row) }
+  }
 
   body = contents.strip_prefix(heading)?.utf8() else return false
   rows = csv.rows(body, ',') catch csv.ParseError(_) { return false }

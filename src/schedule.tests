@@ -77,3 +77,54 @@ test "two doors between the same rooms get a line each" {
 test "a schedule is known again, whatever its rooms are called" (first: Text, second: Text) {
   expect is_schedule(schedule_of(suite_of([room(first, :d), room(second, :c)])))
 }
+
+type Row = Size where it < 2
+type Column = Size where it < 8
+type Nearby = Int where -20 <= it <= 20
+
+// What may be typed into a cell: anything, a number, or what was there with something around it.
+type Typing = text(Text) | number(Nearby) | before(Mark) | after(Mark)
+
+table Mark | text: Str {
+  plus     | "+"
+  minus    | "-"
+  zero     | "0"
+  space    | " "
+  query    | "?"
+  decimals | ".0"
+  long     | "99999999999999999999"
+}
+
+test "after typing into one cell, it's a schedule only if that's a name, or what w could put there" (
+  row: Row,
+  column: Column,
+  typing: Typing,
+) {
+  var rows: List<List<Text>> = [
+    ["door", "Lab", "C", "10", "Press", "D", "-5", "15"],
+    ["hatch", "Outside", "U", "0", "Shed", "U", "0", "0"],
+  ]
+  was = rows[row][column]
+  typed: Text = match typing {
+    :text(text) => text
+    :number(number) => "{number}"
+    :before(mark) => "{mark.text}{was}"
+    :after(mark) => "{was}{mark.text}"
+  }
+
+  rows[row][column] = typed
+  var file: Text = heading
+  for cells in rows { csv.add_exact_row(edit file, cells, ',', :lf) }
+  expect is_schedule(file) == match column {
+    0 => ["door", "hatch"].has(typed)
+    1 | 4 => true
+    2 | 5 => ["U", "D", "C", "B", "A"].has(typed)
+    else => typed == was
+  }
+}
+
+test "with any three numbers, it's a schedule only if they add up to a drop that isn't negative" {
+  (from, to, drop) = (each(-2..=2), each(-2..=2), each(-4..=4))
+  expect is_schedule("{heading}door,Lab,C,{from},Wash,D,{to},{drop}\n")
+    == (drop == from - to and drop >= 0)
+}

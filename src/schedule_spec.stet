@@ -25,3 +25,25 @@ spec fn describes(line: Line, drawing: Plan, levels: [Int], edge: Edge) -> Bool 
     and line.from.pascals > line.to.pascals
   drawing.doors.get(edge)?.opening == line.opening and (is_forward or is_backward)
 }
+
+// The cell is a whole number in the form that a schedule gives it, with no plus or leading zero.
+spec fn number_in(cell: Str) -> Int? {
+  if cell.to_int() is some(number) and cell == "{number}" { number } else { none }
+}
+
+spec fn is_a_letter(cell: Str) -> Bool {
+  cell == "U" or cell == "D" or cell == "C" or cell == "B" or cell == "A"
+}
+
+// Nothing in the row shows that someone has typed into it.
+spec fn could_be_written(row: [Text]) -> Bool {
+  row.size == 8
+    and (row[0] == "door" or row[0] == "hatch")
+    and is_a_letter(row[2])
+    and is_a_letter(row[5])
+    and number_in(row[3]) is some(from)
+    and number_in(row[6]) is some(to)
+    and number_in(row[7]) is some(drop)
+    and drop == from - to
+    and drop >= 0
+}
