@@ -1,8 +1,7 @@
 # Notes
 
 ## Open questions
-- **May `w` replace a file that already has the schedule's name?** Rule 6 forbade it, but the latest numbers have to replace the last. Taken as yes only for an earlier schedule, which is known by its form, so a name or a number changed in one by hand is lost. Any other file stays, and `w` says so.
-- **Should a room's name that starts with `=`, `+`, `-` or `@` be marked, so that a spreadsheet won't take it for a formula?** Taken as no, since the ticket says exactly how names are written.
+None.
 
 ## Rules that must always hold
 1. The pressures I'm given are whole numbers that meet the required difference at every door and hatch.
@@ -15,6 +14,7 @@
 8. No airlock's door is left with less than the airlock drop without a warning.
 9. A schedule lists every door and hatch once, with the pressures that the screen gave when I pressed `w`.
 10. Erasing an airlock that has rooms on all sides never leaves a piece of the outside in its place.
+11. `w` never replaces a file with a row that it couldn't have written: the grades are their letters, the numbers are whole and in its own form, and the drop is From's pressure less To's, and isn't negative.
 
 ## Other rules
 - The grades are U (unclassified), D, C, B and A, from dirtiest to cleanest. The outside is U.
@@ -39,7 +39,7 @@
 - A route can't be traced through a wall, or for staff through a hatch. If a later change puts one in its way, it's flagged there.
 - A new room is grade D, and covers whatever was there. A room that's cut in two becomes two rooms, and a door goes when its wall does.
 - If a save finds that something else has changed the file, or that it can't be written, the screen says "Not saved". A plan that I've changed is saved once more at the end. If that fails, the plan is printed, and the exit code is 1, unless a signal stopped the program, which then ends by that signal.
-- A file counts as an earlier schedule if it has the exact heading, then only rows of eight cells that begin with `door` or `hatch`. So one with added notes or columns stays, as does one that a spreadsheet has saved with other line endings. A plan whose own name ends in `.csv` gets no schedule.
-- In a schedule, doors are level if they're on the same row of the screen, so a door in a side wall comes before one in the wall below it. A name with a line break is quoted too. A dot that begins the plan's name doesn't start an ending.
+- A file counts as an earlier schedule only if `w` could have written it byte for byte. So one with added notes, columns or blank lines stays, as does one with other quoting or line endings, or a pressure beyond 100,000 Pa. A plan whose own name ends in `.csv` gets no schedule.
+- In a schedule, doors are level if they're on the same row of the screen, so a door in a side wall comes before one in the wall below it. A name with a line break is quoted too, and one that a spreadsheet might take for a formula is written as it is. A dot that begins the plan's name doesn't start an ending.
 - A room's label stays in the part of its floor that's in view. A pressure that doesn't fit ends in an ellipsis. In an airlock one tile wide, a kind's tag takes the place of the name, and the grade is left out only from 1,000 Pa up or down.
 - Pressures are within 100,000 Pa of the outside, and the sheet reaches a million tiles each way.

@@ -47,7 +47,7 @@ While pressures work, `w` writes the door schedule beside the plan, so `factory.
     door,Gowning,D,10,Lobby,U,0,10
     door,Corridor,D,15,Gowning,D,10,5
 
-Air goes from From to To, and in still air From is the room on the left or above. Each `w` replaces the last schedule, so keep your own changes in a copy. If any other file has that name, it's left alone and the screen says so.
+Air goes from From to To, and in still air From is the room on the left or above. `w` replaces the last schedule only if each row is one that it could have written: the grades are their letters, the numbers are whole and in its own form, and the drop is From's pressure less To's, and isn't negative. Any other file stays, such as one with a reading typed over a drop, and the screen says to move or delete it. A changed name, a row that still adds up, or another plan's schedule can't be told from your last one, and is replaced. So keep your own changes in a copy.
 
 ## What's proved
 These hold for any drawing and any rules, if the program gives an answer. How soon it answers isn't proved.
@@ -81,7 +81,7 @@ The proofs are about what the program works out from the drawing and the rules. 
 
 **The drawing and its file**
 - The pressures and findings are those of the current drawing, after any change, undo or redo. Each door is always in a wall.
-- The program writes files only to save a plan or a schedule. A plan replaces only a file that holds what this run read as a plan, or tried to save. A schedule replaces only a file that begins with a schedule's heading, which may be one that you've edited, or another plan's. Either can miss a change that another program makes in the instant before the file is replaced.
+- The program writes files only to save a plan or a schedule. A plan replaces only a file that holds what this run read as a plan, or tried to save. A schedule replaces only a file that has a schedule's heading, and then only rows of eight cells for a door or a hatch, whose grades are letters and whose numbers are whole, in its own form, and add up to a drop that isn't negative. Either can miss a change that another program makes in the instant before the file is replaced.
 - When the screen closes after a change, there's one last save. If that fails, the plan is printed and the exit code is 1, unless a signal stopped the program. That a save writes your latest drawing is only tested.
 
 The proofs and the program look up a tile's room by the same line of code, so a mistake in that line could go unnoticed.
@@ -93,6 +93,6 @@ The proofs and the program look up a tile's room by the same line of code, so a 
 - That fresh advice removes a door only if no airlocks, one to a door, could keep it, and which grade and kind an airlock is given, by advice or by `a`. The proofs alone would allow advice that only removes doors. The search is compared with trying every set of airlocks on small plants.
 - That building the advised airlocks one at a time, in any order, ends the conflict if there's space for them, and that `a` finds a place where there is one. That the rest of the advice stays as it was, with its kinds, while you build or redraw.
 - That a chain is a loop that passes each room only once, how many pascals it conflicts by, the kinds that it names, that those two warnings about airlocks are given only where they're due, the other warnings, and the flags for a route that meets a wall or a hatch.
-- The schedule's text, its file's name, that it's written before the next key, and what the screen says of it. That `w` spares a plan named `.csv`, and a schedule with extra columns or lines of notes. It doesn't spare a note that's typed into one of the eight cells. Tests compare the schedules of generated factories with what's on the screen.
+- The schedule's text, its file's name, that it's written before the next key, and what the screen says of it. That `w` does replace its own last schedule, and spares a plan named `.csv`, and a schedule with other quoting or line endings. Tests compare the schedules of generated factories with what's on the screen.
 - The keys, the dialog that shows and changes the rules, undo, and that each room stays in one piece.
 - That what's saved reads back as the same plan, and that it's saved as you go. Tests cover a failing disk, a kill, a power loss, and two runs that save at once.

@@ -230,7 +230,8 @@ test "w says so if its file holds something else" {
   run_as_written()
   open_with(gowning_suite(:cascade))
   Fs.files["plant.csv"] = copy "shopping list".bytes
-  expect screens_after(["w"])[0].contains("wasn't written: something else is in plant.csv.")
+  expect screens_after(["w"])[0]
+    .contains("wasn't written: move or delete plant.csv, which holds other data.")
   expect Fs.files["plant.csv"] == "shopping list"
 }
 

@@ -4,10 +4,9 @@ part schedule_spec
 import csv
 import ./grid { Edge, Tile }
 import ./plan { Plan }
-import ./plant { Grade, Opening }
+import ./plant { Grade, Opening, Pascals }
 
 const heading = "Opening,From,From grade,From Pa,To,To grade,To Pa,Drop Pa\n"
-const column_count = 8
 
 // The room on one side of a door.
 data End { name: Text, grade: Grade, pascals: Int }
@@ -16,12 +15,16 @@ data Line { opening: Opening, from: End, to: End }
 
 // `levels` has each room's pressure.
 pub fn encode(drawing: Plan, levels: [Int]) -> Text {
+  text_of(lines(drawing, levels).map(line => line.cells()))
+}
+
+fn text_of(rows: [List<Text>]) -> Text {
   var text: Text = heading
-  for line in lines(drawing, levels) { csv.add_exact_row(edit text, line.cells(), ',', :lf) }
+  for row in rows { csv.add_exact_row(edit text, row, ',', :lf) }
   text
 }
 
-// Returns true if a file has the form that `encode` gives, with no notes or columns added.
+// Returns true if `encode` could have written a file, byte for byte.
 pub fn is_schedule(contents: [u8]) -> Bool {
   claim if result { contents.starts_with(heading) }
   claim if result {
@@ -32,7 +35,25 @@ pub fn is_schedule(contents: [u8]) -> Bool {
 
   body = contents.strip_prefix(heading)?.utf8() else return false
   rows = csv.rows(body, ',') catch csv.ParseError(_) { return false }
-  rows.all(row => row.size == column_count and Opening.from_name(row[0]) is not none)
+  rows.all(row => Line.parse(row)?.cells() == row) and text_of(rows) == contents
+}
+
+// The drop isn't read, since a line works it out.
+fn Line.parse(cells: [Text]) -> Line? {
+  [opening, from_name, from_grade, from_pascals, to_name, to_grade, to_pascals, _] =
+    cells else return none
+  from = try End.parse(from_name, from_grade, from_pascals)
+  to = try End.parse(to_name, to_grade, to_pascals)
+  if from.pascals < to.pascals { return none }
+  Line { opening: try Opening.from_name(opening), from, to }
+}
+
+fn End.parse(name: Str, letter: Str, pascals: Str) -> End? {
+  End {
+    name,
+    grade: try Grade.all.first_where(grade => grade.letter == letter),
+    pascals: try Pascals.of(try pascals.to_int()),
+  }
 }
 
 fn lines(drawing: Plan, levels: [Int]) -> List<Line> {

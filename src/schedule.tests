@@ -1,3 +1,4 @@
+import ./factories { factory }
 import ./plan { Door, Room }
 import ./plans { airlock, below, right_of, room, row_of, suite_of }
 import ./review { Review }
@@ -76,6 +77,13 @@ test "two doors between the same rooms get a line each" {
 
 test "a schedule is known again, whatever its rooms are called" (first: Text, second: Text) {
   expect is_schedule(schedule_of(suite_of([room(first, :d), room(second, :c)])))
+}
+
+test "a schedule is known again, whatever its grades and pressures" (
+  seed: u64,
+  levels: [Pascals; 10],
+) {
+  expect is_schedule(encode(factory(seed), levels.map(level => Int(level))))
 }
 
 type Row = Size where it < 2

@@ -13,7 +13,7 @@ pub Obstacle is Shown {
     match self {
       :no_name => "the plan has no file name"
       :same_name_as_plan => "it would have the plan's own name"
-      :other_file(name) => "something else is in {name}"
+      :other_file(name) => "move or delete {name}, which holds other data"
     }
   }
 }

@@ -36,6 +36,8 @@ test "any other file stays as it is" {
     "{heading}door,\"Lab\n",
     earlier.replace("Drop Pa", "Drop Pa,Measured"),
     earlier.replace("\n", "\r\n"),
+    "{heading}door,Lab,C,20,Wash,D,10,\"10\"\n",
+    "{heading}door,Lab,C,{Int.max_value()},Wash,D,-1,0\n",
   )
   Fs.files["plant.csv"] = copy contents.bytes
   expect save("plant.json", later) fails :other_file(_)
