@@ -260,3 +260,36 @@ test "x changes only the erased room's floor, and the doors whose wall goes" (se
     expect state.drawing() == before
   }
 }
+
+fn rename(edit state: App, at: Size, name: Str) {
+  state.typed = name
+  state.answer(:name, at)
+}
+
+test "renaming an airlock halfway through the advice leaves the rest of it" {
+  var drawing = suite_of([Room { name: "Fill", grade: :b, fixed: 45 }, room("Store", :d)])
+  drawing.add_room(airlock("Entry", :a, :bubble), grid.rectangle(Tile(0, 3), Tile(2, 5)))
+  drawing.add_room(
+    Room { name: "Mill", grade: :c, purpose: :dusty },
+    grid.rectangle(Tile(3, 3), Tile(5, 5)),
+  )
+  for edge in [below(1, 2), right_of(2, 4), below(1, 5), right_of(5, 4), below(4, 5)] {
+    drawing.put_door(edge, Door {})
+  }
+
+  var state = App(drawing)
+  for edge in [right_of(5, 4), below(1, 5)] {
+    state.cursor = :edge(edge)
+    state.build_airlock()
+  }
+
+  left: List<(Kind, Place)> = [
+    (:needs_airlock(:b, :sink), :edge(below(1, 2))),
+    (:needs_airlock(:d, :bubble), :edge(below(4, 5))),
+  ]
+  expect advice_shown(state) == left
+  rename(edit state, 3, "Gowning")
+  expect state.drawing().rooms[3].name == "Gowning" and advice_shown(state) == left
+  for (kind, place) in left { follow(edit state, kind, place) }
+  expect state.report().verdict is :assigned(_)
+}
