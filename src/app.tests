@@ -293,3 +293,55 @@ test "renaming an airlock halfway through the advice leaves the rest of it" {
   for (kind, place) in left { follow(edit state, kind, place) }
   expect state.report().verdict is :assigned(_)
 }
+
+// Returns the pressures, the chain, the advice and the flags, without their words.
+fn without_names(report: Review) -> (review.Verdict, List<(Kind, Place)>) {
+  (report.verdict, report.findings.map(finding => (finding.kind, finding.place)))
+}
+
+// Mostly follows the advice, and otherwise redraws or regrades.
+fn take_a_step(edit state: App, seed: u64) {
+  var dice = random.new(seed)
+  advice = advice_shown(state)
+  if dice.below(3) > 0 and dice.choice(advice) is some((kind, place)) {
+    return follow(edit state, kind, place)
+  }
+
+  corner = Tile(dice.below(10), dice.below(10))
+  state.cursor = :tile(Tile(corner.x + dice.below(3), corner.y + dice.below(3)))
+  match dice.below(5) {
+    0 => state.finish_outline(corner, :new_room)
+    1 => state.finish_outline(corner, :extension)
+    2 => state.finish_outline(corner, :cut)
+    3 => state.erase()
+    else => state.next_grade(1)
+  }
+}
+
+fn expect_names_not_to_matter(take drawing: Plan, edit dice: random.Rng) {
+  var plain = App(drawing)
+  var renamed = copy plain
+  for _ in 0..6 {
+    for at in 1..renamed.drawing().rooms.size {
+      // These are often another room's name, or the next one that the program would give.
+      rename(edit renamed, at, ["Room 1", "Airlock 1", "Outside"][dice.below(3)])
+      expect without_names(renamed.report()) == without_names(plain.report())
+    }
+
+    step = u64(dice.below(1_000_000))
+    take_a_step(edit plain, step) catch _ { continue }
+    take_a_step(edit renamed, step)
+    expect without_names(renamed.report()) == without_names(plain.report())
+  }
+}
+
+test "however rooms are renamed, the same steps give the same pressures, chain and advice" (
+  seed: u64,
+) {
+  // Fresh advice is usually the same as what stands, so it takes many plans to tell them apart.
+  var dice = random.new(seed)
+  for _ in 0..20 {
+    number = u64(dice.below(1_000_000))
+    expect_names_not_to_matter(with_airlocks(factory(number), number), edit dice)
+  }
+}
