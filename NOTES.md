@@ -15,6 +15,7 @@ None.
 9. A schedule lists every door and hatch once, with the pressures that the screen gave when I pressed `w`.
 10. Erasing an airlock that has rooms on all sides never leaves a piece of the outside in its place.
 11. `w` never replaces a file with a row that it couldn't have written: the grades are their letters, the numbers are whole and in its own form, and the drop is From's pressure less To's, and isn't negative.
+12. A room's name never changes the pressures, the chain or the advice.
 
 ## Other rules
 - The grades are U (unclassified), D, C, B and A, from dirtiest to cleanest. The outside is U.
@@ -33,7 +34,7 @@ None.
 - In fresh advice, each airlock has the first of cascade, bubble and sink that works at its grade with the rest of the advice, and is plain only if none does. A cascade works only if it wouldn't get the cascade's warning. Advice never changes the kind of an airlock that's drawn.
 - Where no airlock is advised, `a` takes the first of those kinds that keeps the pressures working, and passes over a cascade that would get the cascade's warning. If none does, or there's a conflict, it builds a plain one.
 - The advised airlocks may not be the fewest. Fresh advice marks a door to be removed only if no airlocks, one to a door, could keep it beside the doors that stay. Rule 5 counts on its removal. Two airlocks in a row are never advised at one door, only hinted at.
-- Advice stays as it is, kinds and all, while I follow it or redraw, for as long as it's enough and each part is needed. It's worked out afresh when a rule or a room's settings change, and when the file is opened.
+- Advice stays as it is, kinds and all, while I follow it, redraw or rename, for as long as it's enough and each part is needed. It's worked out afresh when a rule or a room's grade, purpose, kind or fixed pressure changes, and when the file is opened.
 - Building an airlock takes one tile from either side of the door. It's refused if that would take a whole room, cut one in two, or take another door. In a small room, one airlock can use up the place for the next.
 - A skip counts both ways, so a route from B to D is flagged like one from D to B.
 - A route can't be traced through a wall, or for staff through a hatch. If a later change puts one in its way, it's flagged there.

@@ -81,6 +81,7 @@ The proofs are about what the program works out from the drawing and the rules. 
 
 **The drawing and its file**
 - The pressures and findings are those of the current drawing, after any change, undo or redo. Each door is always in a wall.
+- Renaming a room changes none of what the pressures, the chain and the advice are worked out from. That the screen then shows the same ones, and that names don't matter to later steps, are only tested.
 - The program writes files only to save a plan or a schedule. A plan replaces only a file that holds what this run read as a plan, or tried to save. A schedule replaces only a file that has a schedule's heading, and then only rows of eight cells for a door or a hatch, whose grades are letters and whose numbers are whole, in its own form, and add up to a drop that isn't negative. Either can miss a change that another program makes in the instant before the file is replaced.
 - When the screen closes after a change, there's one last save. If that fails, the plan is printed and the exit code is 1, unless a signal stopped the program. That a save writes your latest drawing is only tested.
 

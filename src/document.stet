@@ -1,6 +1,6 @@
 // A plan together with its review, and the versions to undo and redo.
 import ./airlocks { Remedy }
-import ./plan { Plan }
+import ./plan { Plan, Room }
 import ./review { Review }
 
 // A drawing, and the advice that it took over from the one before.
@@ -28,11 +28,32 @@ pub fn Document.new(take drawing: Plan) -> Document {
   Document { report: Frozen.of(Review.of(drawing)), drawing: Frozen.of(drawing) }
 }
 
+// Keeps as much of the advice as still applies.
 pub fn Document.change(edit self, change: fn(edit Plan)) {
   var next = copy @drawing.value
   change(edit next)
+  standing = @report.standing_advice(@drawing.value, next)
+  @move_on_to(next, Frozen.of(standing))
+}
+
+// Changes a room's settings, after which the advice is worked out afresh.
+pub fn Document.change_room(edit self, room: Size, change: fn(edit Room)) {
+  var next = copy @drawing.value
+  next.change_room(room, change)
+  @move_on_to(next, Frozen.of([]))
+}
+
+pub fn Document.rename(edit self, room: Size, name: Str) {
+  // The pressures, the chain and the advice are worked out from these two alone.
+  claim @drawing.value.plant() == (old @drawing).value.plant() and @standing == old @standing
+
+  var next = copy @drawing.value
+  next.change_room(room, each => each.name = name)
+  @move_on_to(next, @standing)
+}
+
+fn Document.move_on_to(edit self, take next: Plan, standing: Frozen<List<Remedy>>) {
   if next == @drawing.value { return }
-  standing = Frozen.of(@report.standing_advice(@drawing.value, next))
   @future.clear()
   @past.push(@switch_to(Version { drawing: Frozen.of(next), standing }))
 }

@@ -65,7 +65,10 @@ pub fn App.ask(edit self, question: Question) {
 pub fn App.answer(edit self, question: Question, at: Size) {
   typed: Text = unicode.trim(@typed)
   match question {
-    :name => if not typed.is_empty() { @change_room(at, room => room.name = typed) }
+    :name => if not typed.is_empty() {
+      @work.rename(at, typed)
+      @finding = none
+    }
     :fixed_pressure => {
       fixed = if typed.to_int() is some(number) { Pascals.of(number) } else { none }
       if fixed is none and not typed.is_empty() { fail Refusal.bad_pressure }
@@ -83,7 +86,8 @@ pub fn App.cancel(edit self) {
 }
 
 fn App.change_room(edit self, at: Size, change: fn(edit Room)) {
-  @change(drawing => drawing.change_room(at, change))
+  @work.change_room(at, change)
+  @finding = none
 }
 
 // Goes round the grades: to the next cleaner one, or with a `step` of -1 to the next dirtier.

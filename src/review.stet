@@ -96,9 +96,9 @@ pub fn Review.advised_airlock(self, edge: Edge) -> (Grade, AirlockKind)? {
 
 // Returns what's left of this review's advice about `before`, for each door of `after`. Airlocks
 // are built one at a time, and fresh advice after each could make a waste of those already built.
-// None is left if a rule or a room's settings have changed.
+// None is left if a rule has changed.
 pub fn Review.standing_advice(self, before: Plan, after: Plan) -> List<Remedy> {
-  if @verdict is :assigned(_) or has_new_settings(before, after) { return [] }
+  if @verdict is :assigned(_) or after.rules != before.rules { return [] }
 
   var advice = Map<Edge, Remedy>()
   for finding in @findings {
@@ -114,17 +114,12 @@ pub fn Review.standing_advice(self, before: Plan, after: Plan) -> List<Remedy> {
   after.doors.map((edge, _) => advice.get(edge) else :leave)
 }
 
-fn has_new_settings(before: Plan, after: Plan) -> Bool {
-  is_redrawn = after.floor != before.floor
-    or after.rooms.map(room => room.name) != before.rooms.map(room => room.name)
-  after.rules != before.rules or (not is_redrawn and after.rooms != before.rooms)
-}
-
-// Redrawing renumbers rooms, and renames a piece that's cut off, so this goes by their settings.
-// Only its name tells a new airlock from one that it was built in.
+// Redrawing renumbers rooms, and names may change or repeat, so this goes by their settings. Those
+// can't tell a new airlock from one that it was built in, but only it comes with a new door.
 fn is_in_same_room(before: Plan, after: Plan, tile: Tile) -> Bool {
   (was, now) = (before.rooms[before.room_at(tile)], after.rooms[after.room_at(tile)])
-  if now.purpose is :airlock { now == was } else { Room { ..now, name: was.name } == was }
+  is_just_built = after.room_at(tile) >= before.rooms.size and after.doors.size > before.doors.size
+  Room { ..now, name: was.name } == was and not is_just_built
 }
 
 fn place_of_room(drawing: Plan, room: Size) -> Place { :tile(drawing.tiles_by_room()[room][0]) }
