@@ -41,6 +41,8 @@ A tile with no room counts as outside, at 0 Pa, even when it's walled in. Cuttin
 
 Air passes through a cascade (`CAS` on the drawing), leaves a bubble (`BUB`) at every door, and enters a sink (`SNK`) at every door, each by at least the airlock drop in the rules. A plain airlock asks for nothing. A `?` marks any airlock's door that has less than that drop, and a cascade that the rules don't send air through. Advice names a kind as well as a grade. It isn't saved, so what's promised of it holds within one run.
 
+Beside cascades, bubbles and sinks that you've drawn, there can be too many sets of airlocks to try. So the search stops trying others after 2,000,000 checks of a door, which is about a second's work, and from then on each door gets only an even share of 500,000 more. A row of 50 rooms and cascades under tight rules can reach that limit, and the screen then says "The search for airlocks was cut short". The advice is still enough, and no part of it can be left out. But it may have more airlocks than a full search would give, or remove a door that airlocks could have kept, and rarely two or more parts are needed only for each other. The rest of the work has no limit, and grows with the plan: such a row of 120 rooms opens in under 2 seconds, and one of 400 in about 15.
+
 While pressures work, `w` writes the door schedule beside the plan, so `factory.json` gives `factory.csv`. It has a line for each door and hatch, top to bottom and then left to right:
 
     Opening,From,From grade,From Pa,To,To grade,To Pa,Drop Pa
@@ -66,7 +68,7 @@ The proofs are about what the program works out from the drawing and the rules. 
 - If pressures work, it reports no chain and gives no advice.
 
 **Airlocks**
-- The advice is a list of airlocks to build and doors to remove. With all of it followed, some pressures work. With any one part left out, none do. The program checks this each time that it gives advice. It counts an airlock as a room of the advised grade and kind, with a door to each side, and doesn't ask whether there's space to build it.
+- The advice is a list of airlocks to build and doors to remove. With all of it followed, some pressures work. With any one part left out, none do. The program checks this each time that it gives advice, even if the search is cut short. It counts an airlock as a room of the advised grade and kind, with a door to each side, and doesn't ask whether there's space to build it.
 - Each part of that advice is reported at its own door, and no other advice is.
 - If `a` builds an airlock where one is advised, it has the advised grade and kind. It takes one tile beside the door or hatch, and gets a second one like it. A flow that you set there goes on the one by which its air leaves the airlock. No other door or room changes.
 - Erasing an airlock that has rooms on all sides leaves none of its tiles outside. Which room gets them, and which doors go, are only tested.
@@ -90,8 +92,9 @@ The proofs and the program look up a tile's room by the same line of code, so a 
 ## What's only tested
 - Painting the pressures, kinds, arrows, chain, advice and flags in the right places, and their words. Tests read generated factories back off the screen, and labels wherever the screen cuts them.
 - That the solver and the search for airlocks finish without a panic, and which pressures are preferred. The solver is compared with trying every set of pressures on small plants.
-- That no two or more parts of the advice could be left out together.
-- That fresh advice removes a door only if no airlocks, one to a door, could keep it, and which grade and kind an airlock is given, by advice or by `a`. The proofs alone would allow advice that only removes doors. The search is compared with trying every set of airlocks on small plants.
+- That no two or more parts of the advice could be left out together, unless the search was cut short.
+- That the screen says when the search is cut short, and that rows of up to 120 rooms and airlocks open within five seconds.
+- That fresh advice from a full search removes a door only if no airlocks, one to a door, could keep it, and which grade and kind an airlock is given, by advice or by `a`. The proofs alone would allow advice that only removes doors. The search is compared with trying every set of airlocks on small plants.
 - That building the advised airlocks one at a time, in any order, ends the conflict if there's space for them, and that `a` finds a place where there is one. That the rest of the advice stays as it was, with its kinds, while you build or redraw.
 - That a chain is a loop that passes each room only once, how many pascals it conflicts by, the kinds that it names, that those two warnings about airlocks are given only where they're due, the other warnings, and the flags for a route that meets a wall or a hatch.
 - The schedule's text, its file's name, that it's written before the next key, and what the screen says of it. That `w` does replace its own last schedule, and spares a plan named `.csv`, and a schedule with other quoting or line endings. Tests compare the schedules of generated factories with what's on the screen.

@@ -11,6 +11,12 @@ import ./pressures { Demand, can_work }
 // `shut` is for a link where no airlock was found to help.
 pub type Remedy = leave | airlock(Grade, AirlockKind) | shut
 
+// A remedy for each link. If the search for it was cut short, there may be better advice.
+pub data Advice { remedies: List<Remedy> = [], is_cut_short: Bool = false }
+
+// About a second's work. README.md gives this limit.
+const max_door_checks = 2_000_000
+
 // Returns the grades that an airlock between two rooms may have, best first. A grade in between
 // also mends a route's skip, and otherwise an airlock is usually as clean as its cleaner side.
 pub fn grades_between(first: Grade, second: Grade) -> List<Grade> {
@@ -62,7 +68,7 @@ pub fn apply(site: Plant, remedies: [Remedy]) -> Plant {
 fn settles(site: Plant, remedies: [Remedy]) -> Bool {
   claim result == can_work(apply(site, remedies))
 
-  pressures.find_conflict(apply(site, remedies)) is none
+  not pressures.has_conflict(apply(site, remedies))
 }
 
 // Returns the plant without its other links.
@@ -144,8 +150,8 @@ fn milder_than(site: Plant, at: Size, remedy: Remedy) -> List<Remedy> {
 
 // A later remedy can make an earlier one needless, so this eases each until none can be eased.
 fn ease(site: Plant, edit remedies: List<Remedy>) {
-  proved require remedies.size == site.links.size and settles(site, remedies)
-  claim remedies.size == site.links.size and settles(site, remedies)
+  proved require remedies.size == site.links.size and can_work(apply(site, remedies))
+  claim remedies.size == site.links.size and can_work(apply(site, remedies))
   claim every at, remedy in remedies {
     if remedy is not :leave { not settles(site, remedies.with_item_at(at, :leave)) }
   }
@@ -167,20 +173,22 @@ fn ease(site: Plant, edit remedies: List<Remedy>) {
 
 // An airlock of a grade in between asks for two drops, so two of them may be needed only for each
 // other. This drops each remedy that the other advised links can make up for.
-fn drop_needless(site: Plant, edit remedies: List<Remedy>) {
-  proved require remedies.size == site.links.size and settles(site, remedies)
-  claim remedies.size == site.links.size and settles(site, remedies)
+fn drop_needless(site: Plant, edit remedies: List<Remedy>, edit allowance: Allowance) {
+  proved require remedies.size == site.links.size and can_work(apply(site, remedies))
+  claim remedies.size == site.links.size and can_work(apply(site, remedies))
 
   for at in 0..site.links.size {
     if remedies[at] is :leave { continue }
     others = changed(remedies, at, :leave)
-    remedies = rearranged(site, others, link => others[link] is not :leave) else continue
+    remedies =
+      rearranged(site, others, edit allowance, link => others[link] is not :leave) else continue
   }
 }
 
-// Settles one chain at a time. A link stays shut only if no airlocks would keep it.
-fn search(site: Plant) -> List<Remedy> {
-  claim result.size == site.links.size and settles(site, result)
+// Settles one chain at a time. A link stays shut only if no airlocks would keep it, or the
+// allowance runs out.
+fn search(site: Plant, edit allowance: Allowance) -> List<Remedy> {
+  claim result.size == site.links.size and can_work(apply(site, result))
 
   var remedies = List.filled(site.links.size, Remedy.leave)
   while pressures.find_conflict(apply(site, remedies)) is some(chain) {
@@ -192,7 +200,8 @@ fn search(site: Plant) -> List<Remedy> {
   ease(site, edit remedies)
   for at in 0..site.links.size {
     if remedies[at] is not :shut { continue }
-    remedies = rearranged(site, changed(remedies, at, :leave), _ => true) else continue
+    remedies =
+      rearranged(site, changed(remedies, at, :leave), edit allowance, _ => true) else continue
   }
 
   remedies
@@ -218,8 +227,8 @@ pub fn first_working_kind(site: Plant, remedies: [Remedy], at: Size, grade: Grad
 // Gives a kind to each airlock that isn't in `kept`. Later kinds only rule more out, so none of
 // them can make an earlier choice the wrong one.
 fn choose_kinds(site: Plant, edit remedies: List<Remedy>, kept: [Remedy]) {
-  proved require remedies.size == site.links.size and settles(site, remedies)
-  claim remedies.size == site.links.size and settles(site, remedies)
+  proved require remedies.size == site.links.size and can_work(apply(site, remedies))
+  claim remedies.size == site.links.size and can_work(apply(site, remedies))
 
   for at in 0..site.links.size {
     :airlock(grade, _) = remedies[at] else continue
@@ -229,24 +238,34 @@ fn choose_kinds(site: Plant, edit remedies: List<Remedy>, kept: [Remedy]) {
   }
 }
 
-// Returns a remedy for each link. Together they leave no conflict, and each is needed, though
-// another set might be smaller. It starts from the `standing` advice if that's enough, and then
-// keeps its kinds.
-pub fn advise(site: Plant, standing: [Remedy] = []) -> List<Remedy> {
-  claim result.size == site.links.size and settles(site, result) and can_work(apply(site, result))
-  claim every at, remedy in result {
-    if remedy is not :leave { not settles(site, result.with_item_at(at, :leave)) }
+// Together the remedies leave no conflict, and each is needed, even if the search is cut short,
+// though another set might be smaller. It starts from the `standing` advice if that's enough, and
+// then keeps its kinds.
+pub fn advise(
+  site: Plant,
+  standing: Advice = Advice {},
+  max_checks: Int = max_door_checks,
+) -> Advice {
+  claim result.remedies.size == site.links.size and can_work(apply(site, result.remedies))
+  claim every at, remedy in result.remedies {
+    if remedy is not :leave { not settles(site, result.remedies.with_item_at(at, :leave)) }
   }
 
-  stands = standing.size == site.links.size and settles(site, standing)
-  var remedies = if stands { copy standing } else { search(site) }
-  drop_needless(site, edit remedies)
+  stands = standing.remedies.size == site.links.size and settles(site, standing.remedies)
+  var allowance = Allowance(max_checks, site)
+  var remedies = if stands { copy standing.remedies } else { search(site, edit allowance) }
+
+  // Going on with a search that was cut short could make a waste of the airlocks built since.
+  was_cut_short = stands and standing.is_cut_short
+  if not was_cut_short { drop_needless(site, edit remedies, edit allowance) }
 
   // Easing may put an airlock where a link was shut, and that needs a kind too.
   loop {
-    choose_kinds(site, edit remedies, kept: if stands { standing } else { [] })
+    choose_kinds(site, edit remedies, kept: if stands { standing.remedies } else { [] })
     chosen = copy remedies
     ease(site, edit remedies)
-    if remedies == chosen { return remedies }
+    if remedies == chosen {
+      return Advice { remedies, is_cut_short: was_cut_short or allowance.has_run_out }
+    }
   }
 }

@@ -1,61 +1,69 @@
 import random
+import ./plans { cascade_row }
 import ./plant { Rules }
 import ./plants { Sketch, airlock, door, dusty, plant_of, room, strained_plant, with_airlocks }
+
+// These plants are small, so their search is always complete.
+fn advised(site: Plant, standing: [Remedy] = []) -> List<Remedy> {
+  advice = advise(site, Advice { remedies: standing })
+  expect not advice.is_cut_short
+  advice.remedies
+}
 
 expect grades_between(:d, :d) == [:d]
 expect grades_between(:d, :c) == [:c, :d]
 expect grades_between(:b, :d) == [:c, :b, :d]
 
 test "a plant that works needs nothing" {
-  expect advise(plant_of([room(:d)], [door(0, 1)])) == [:leave]
+  expect advised(plant_of([room(:d)], [door(0, 1)])) == [:leave]
 }
 
 test "two dusty rooms get an airlock that blows into both" {
   site = plant_of([dusty(:d), dusty(:d)], [door(1, 2)])
-  expect advise(site) == [:airlock(:d, :bubble)]
-  expect pressures.assign(apply(site, advise(site))) == :assigned([0, 0, 0, 10])
+  expect advised(site) == [:airlock(:d, :bubble)]
+  expect pressures.assign(apply(site, advised(site))) == :assigned([0, 0, 0, 10])
 }
 
 test "the airlock goes on the shortcut" {
   site = plant_of([room(:d), room(:c), room(:b)], [door(0, 1), door(1, 2), door(3, 0), door(2, 3)])
-  expect advise(site) == [:leave, :leave, :airlock(:c, :cascade), :leave]
+  expect advised(site) == [:leave, :leave, :airlock(:c, :cascade), :leave]
 }
 
 test "one chain can need two airlocks" {
   rooms = [room(:d), Space { grade: :c, fixed: 80 }]
-  expect advise(plant_of(rooms, [door(0, 1), door(1, 2)]))
+  expect advised(plant_of(rooms, [door(0, 1), door(1, 2)]))
     == [:airlock(:d, :cascade), :airlock(:c, :cascade)]
 }
 
 test "an airlock below both its neighbors protects a room that can't be raised enough" {
   site = plant_of([room(:d)], [door(0, 1)], Rules { highest: 9 })
-  expect advise(site) == [:airlock(:unclassified, :sink)]
-  expect pressures.assign(apply(site, advise(site))) == :assigned([0, 9, -5])
+  expect advised(site) == [:airlock(:unclassified, :sink)]
+  expect pressures.assign(apply(site, advised(site))) == :assigned([0, 9, -5])
   expect pressures.assign(apply(site, [:airlock(:unclassified, :plain)])) == :assigned([0, 9, -1])
 }
 
 test "no airlock makes up for weak air handling, but other conflicts still get theirs" {
   rooms = [room(:d), dusty(:unclassified), dusty(:unclassified)]
   site = plant_of(rooms, [door(0, 1), door(2, 3)], Rules { highest: 9, lowest: 0, dust_drop: 5 })
-  expect advise(site) == [:shut, :airlock(:unclassified, :bubble)]
+  expect advised(site) == [:shut, :airlock(:unclassified, :bubble)]
 }
 
 test "a door isn't removed where two airlocks of other grades would keep it" {
   rooms = [Space { grade: :unclassified, fixed: 20 }, room(:c), Space { grade: :a, fixed: 10 }]
-  expect advise(plant_of(rooms, [door(1, 2), door(2, 3)]))
+  expect advised(plant_of(rooms, [door(1, 2), door(2, 3)]))
     == [:airlock(:c, :bubble), :airlock(:a, :bubble)]
 }
 
 test "nor where airlocks beside a bubble would keep it" {
   rooms = [airlock(:d, :bubble), Space { grade: :c, fixed: 5 }]
   site = plant_of(rooms, [door(0, 1), door(1, 2)], Rules { airlock_drop: 10, max_across_door: 10 })
-  expect advise(site) == [:airlock(:unclassified, :plain), :airlock(:d, :sink)]
+  expect advised(site) == [:airlock(:unclassified, :plain), :airlock(:d, :sink)]
 }
 
 test "two airlocks aren't advised if each is needed only for the other" {
   rooms = [room(:b), Space { grade: :unclassified, fixed: 45 }]
   site = plant_of(rooms, [door(0, 1), door(0, 1), door(1, 2)], Rules { max_across_door: 15 })
-  expect advise(site) == [:leave, :leave, :shut]
+  expect advised(site) == [:leave, :leave, :shut]
 }
 
 fn can_be_assigned(site: Plant, remedies: [Remedy]) -> Bool {
@@ -64,15 +72,15 @@ fn can_be_assigned(site: Plant, remedies: [Remedy]) -> Bool {
 
 test "standing advice is kept only as far as it's needed, and only if it's enough" {
   site = plant_of([dusty(:d), dusty(:c)], [door(0, 1), door(1, 2)])
-  expect advise(site) == [:leave, :airlock(:c, :bubble)]
-  expect advise(site, [:airlock(:d, :plain), :airlock(:d, :plain)])
+  expect advised(site) == [:leave, :airlock(:c, :bubble)]
+  expect advised(site, [:airlock(:d, :plain), :airlock(:d, :plain)])
     == [:leave, :airlock(:d, :plain)]
-  expect advise(site, [:airlock(:d, :plain), :leave]) == advise(site)
+  expect advised(site, [:airlock(:d, :plain), :leave]) == advised(site)
 }
 
 test "the remedies settle the plant, and each is needed" (sketch: Sketch) {
   site = sketch.plant()
-  remedies = advise(site)
+  remedies = advised(site)
   expect can_be_assigned(site, remedies)
   for at, remedy in remedies {
     if remedy is not :leave {
@@ -89,10 +97,10 @@ test "the remedies settle the plant, and each is needed" (sketch: Sketch) {
 test "if one airlock is enough, no more is advised" (sketch: Sketch) {
   site = sketch.plant()
   as_drawn = List.filled(site.links.size, Remedy.leave)
-  advised = advise(site).filter(remedy => remedy is not :leave)
+  shown = advised(site).filter(remedy => remedy is not :leave)
   for at in 0..site.links.size {
     if airlocks_for(site, at).any(one => can_be_assigned(site, changed(as_drawn, at, one))) {
-      expect advised is [] | [:airlock(_, _)]
+      expect shown is [] | [:airlock(_, _)]
     }
   }
 }
@@ -115,7 +123,7 @@ fn can_keep(site: Plant, remedies: [Remedy], doors: [Size]) -> Bool {
 test "a door is removed only if no airlocks could keep it beside the doors that stay" (seed: u64) {
   var dice = random.new(seed)
   for site in strained_plants(edit dice, 10) {
-    remedies = advise(site)
+    remedies = advised(site)
     kept = List.filled_by(remedies.size, at => Size(at)).filter(at => remedies[at] is not :shut)
     for at, remedy in remedies {
       if remedy is :shut {
@@ -139,7 +147,7 @@ fn any_advice(site: Plant, edit dice: random.Rng) -> List<Remedy> {
 test "no lesser part of the advice is enough, whatever advice was standing" (seed: u64) {
   var dice = random.new(seed)
   for site in strained_plants(edit dice, 50) {
-    remedies = advise(site, any_advice(site, edit dice))
+    remedies = advised(site, any_advice(site, edit dice))
     for choice in 0..2.pow(remedies.size) {
       followed = List.filled_by(remedies.size, at => if choice / 2.pow(at) % 2 == 0 {
         Remedy.leave
@@ -164,7 +172,7 @@ fn way_at(room: Space, grade: Grade, link: Link, inward: plant.Flow) -> Int {
 test "in fresh advice, each airlock has the first kind that works with the rest" (seed: u64) {
   var dice = random.new(seed)
   for site in strained_plants(edit dice, 50) {
-    remedies = advise(site)
+    remedies = advised(site)
     for at, link in site.links {
       :airlock(grade, kind) = remedies[at] else continue
       is_through = way_at(site.spaces[link.first], grade, link, :forward)
@@ -182,8 +190,8 @@ test "standing advice that's enough keeps its kinds, and then stays as it is" (s
   var dice = random.new(seed)
   for site in strained_plants(edit dice, 50) {
     standing = any_advice(site, edit dice)
-    remedies = advise(site, standing)
-    expect advise(site, remedies) == remedies
+    remedies = advised(site, standing)
+    expect advised(site, remedies) == remedies
     if not can_be_assigned(site, standing) { continue }
     for at, remedy in remedies {
       if standing[at] is :airlock(_, was) and remedy is :airlock(_, now) { expect now == was }
@@ -193,5 +201,47 @@ test "standing advice that's enough keeps its kinds, and then stays as it is" (s
 
 test "an airlock that takes the place of removing a door gets a kind" {
   site = plant_of([dusty(:d), dusty(:d)], [door(1, 2)])
-  expect advise(site, [:shut]) == [:airlock(:d, :bubble)]
+  expect advised(site, [:shut]) == [:airlock(:d, :bubble)]
+}
+
+type FewChecks = Size where it <= 60
+
+test "advice that's cut short is enough, has no needless part, and stays as it is" (
+  seed: u64,
+  max_checks: FewChecks,
+) {
+  var dice = random.new(seed)
+  for site in strained_plants(edit dice, 50) {
+    advice = advise(site, max_checks: max_checks)
+    if not advice.is_cut_short {
+      expect advice == advise(site)
+      continue
+    }
+
+    expect can_be_assigned(site, advice.remedies)
+    for at, remedy in advice.remedies {
+      expect remedy is :leave or not can_be_assigned(site, changed(advice.remedies, at, :leave))
+    }
+
+    expect advise(site, advice) == advice
+  }
+}
+
+test "the search is never cut short without a cascade, a bubble or a sink" (seed: u64) {
+  var dice = random.new(seed)
+  site = strained_plant(edit dice)
+  expect advise(site, max_checks: 0) == advise(site)
+}
+
+test "a hard row doesn't leave two airlocks elsewhere that are needed only for each other" {
+  var site = cascade_row(44).plant()
+  (sink, bubble) = (site.spaces.size, site.spaces.size + 1)
+  site.spaces.extend([airlock(:unclassified, :sink), airlock(:c, :bubble)])
+  site.links.extend([
+    Link { ..door(sink, bubble), flow: :forward },
+    Link { ..door(sink, bubble), flow: :backward },
+    Link { ..door(sink, bubble), opening: :hatch },
+  ])
+  advice = advise(site, max_checks: 50_000)
+  expect advice.is_cut_short and advice.remedies.last_items(3) == [:shut, :leave, :leave]
 }

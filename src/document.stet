@@ -1,10 +1,10 @@
 // A plan together with its review, and the versions to undo and redo.
-import ./airlocks { Remedy }
+import ./airlocks { Advice }
 import ./plan { Plan, Room }
 import ./review { Review }
 
 // A drawing, and the advice that it took over from the one before.
-data Version { drawing: Frozen<Plan>, standing: Frozen<List<Remedy>> }
+data Version { drawing: Frozen<Plan>, standing: Frozen<Advice> }
 
 // These are frozen because the interface copies its state for each key.
 pub type Document {
@@ -12,7 +12,7 @@ pub type Document {
   pub readonly report: Frozen<Review>,
   // Counts the changes, undos and redos.
   pub readonly revision: Int = 0,
-  standing: Frozen<List<Remedy>> = Frozen.of([]),
+  standing: Frozen<Advice> = Frozen.of(Advice {}),
   past: List<Version> = [],
   future: List<Version> = [],
 }
@@ -40,7 +40,7 @@ pub fn Document.change(edit self, change: fn(edit Plan)) {
 pub fn Document.change_room(edit self, room: Size, change: fn(edit Room)) {
   var next = copy @drawing.value
   next.change_room(room, change)
-  @move_on_to(next, Frozen.of([]))
+  @move_on_to(next, Frozen.of(Advice {}))
 }
 
 pub fn Document.rename(edit self, room: Size, name: Str) {
@@ -52,7 +52,7 @@ pub fn Document.rename(edit self, room: Size, name: Str) {
   @move_on_to(next, @standing)
 }
 
-fn Document.move_on_to(edit self, take next: Plan, standing: Frozen<List<Remedy>>) {
+fn Document.move_on_to(edit self, take next: Plan, standing: Frozen<Advice>) {
   if next == @drawing.value { return }
   @future.clear()
   @past.push(@switch_to(Version { drawing: Frozen.of(next), standing }))

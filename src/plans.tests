@@ -41,6 +41,23 @@ pub fn gowning_suite(kind: AirlockKind) -> Plan {
   suite_of([room("Lobby", :unclassified), airlock("Gowning", :d, kind), room("Corridor", :d)])
 }
 
+// Returns a row whose advice takes a search that doubles with each two rooms.
+pub fn cascade_row(count: Size) -> Plan {
+  var drawing = suite_of(List.filled_by(count, at => if at % 2 == 0 {
+    room("R{at}", :c)
+  } else {
+    airlock("R{at}", :d, :cascade)
+  }))
+
+  for at in 1..count - 1 by 2 {
+    drawing.put_door(right_of(3 * at + 2, 1), Door { flow: :forward })
+  }
+
+  drawing.put_door(right_of(-1, 1), Door {})
+  drawing.rules = plant.Rules { set_flow_drop: 15, airlock_drop: 15, max_across_door: 15 }
+  drawing
+}
+
 pub type Near = Int where 0 <= it <= 3
 
 pub type Stroke =

@@ -146,11 +146,11 @@ fn all_demands(site: Plant) -> List<Demand> {
 }
 
 // Finds the lowest pressures that are at or above `start`, and measures them from the outside.
-fn solve_from(site: Plant, start: [Int]) -> Outcome {
+fn solve_from(site: Plant, demands: [Demand], start: [Int]) -> Outcome {
   require start.size == site.spaces.size
+  proved require every demand: Demand { demands.has(demand) == belongs(site, demand) }
   claim is_right(site, result)
 
-  demands = all_demands(site)
   gaps = demands.map(demand => gap_of(site, demand))
   match solver.raise(gaps, start) {
     :levels(levels) => :assigned(levels.map(level => level - levels[outside]))
@@ -162,8 +162,18 @@ fn solve_from(site: Plant, start: [Int]) -> Outcome {
 pub fn find_conflict(site: Plant) -> List<Demand>? {
   claim (result is none) == can_work(site)
 
-  :conflict(chain) = solve_from(site, List.filled(site.spaces.size, 0)) else return none
+  :conflict(chain) =
+    solve_from(site, all_demands(site), List.filled(site.spaces.size, 0)) else return none
   chain
+}
+
+// This is quicker than finding the conflict. The solver goes through the demands in order, so in a
+// long row of rooms it gains just one room each time, unless it also has them the other way round.
+pub fn has_conflict(site: Plant) -> Bool {
+  claim result == not can_work(site)
+
+  demands = all_demands(site)
+  solve_from(site, demands + demands.reversed(), List.filled(site.spaces.size, 0)) is :conflict(_)
 }
 
 // The pressure that a space gets if nothing is in the way.
@@ -195,7 +205,7 @@ pub fn assign(site: Plant) -> Outcome {
     every levels: List<Int> { not works(site, levels) }
   }
 
-  solve_from(site, starting_levels(site))
+  solve_from(site, all_demands(site), starting_levels(site))
 }
 
 // Returns the links that a conflict passes through, in its order.

@@ -4,8 +4,18 @@
 // remedy does, except for some high ones, and each later resort trades low pressures for higher
 // ones. So once every link of a conflict has a resort, only the one at its top can help by moving
 // on to the next, and none ever has to go back. Airlocks' kinds break that order, so
-// `try_each_way` deals with them.
+// `try_each_way` deals with them. Its ways can double with each door, so it has a limit.
 part of airlocks
+
+// How many more doors may be checked. Each trial of a plant checks all of its doors. This isn't a
+// time, so that a plan gets the same advice on any machine, and after an undo.
+data Allowance { checks: Int, share: Int, has_run_out: Bool = false }
+
+// A quarter as many checks again are shared among the doors, so that a hard part of a plan can't
+// leave an easy part with none.
+fn Allowance.new(checks: Int, site: Plant) -> Allowance {
+  Allowance { checks, share: checks / 4 / max(site.links.size, 1) }
+}
 
 // An airlock of the cleaner grade has to be above the dirtier room, which may leave it no headroom.
 // Beside a room that's fixed beyond the range, there may be none for any airlock.
@@ -45,12 +55,20 @@ fn from_the_top(site: Plant, chain: [Demand]) -> List<Demand>? {
 type Attempt = settled(List<Remedy>) | stuck(to_blame: List<Size>)
 
 // Moves the links that may change through their resorts.
-fn try_resorts(site: Plant, remedies: [Remedy], may_change: fn(Size) -> Bool) -> Attempt {
+fn try_resorts(
+  site: Plant,
+  remedies: [Remedy],
+  edit allowance: Allowance,
+  may_change: fn(Size) -> Bool,
+) -> Attempt {
   proved require remedies.size == site.links.size
-  claim if result is :settled(found) { found.size == site.links.size and settles(site, found) }
+  claim if result is :settled(found) {
+    found.size == site.links.size and can_work(apply(site, found))
+  }
 
   var trial = copy remedies, tried = List.filled(remedies.size, 0), to_blame = List<Size>()
   while pressures.find_conflict(apply(site, trial)) is some(chain) {
+    allowance.checks -= site.links.size
     links = original_links(trial, chain)
     at = links.filter(at => may_change(at) and tried[at] == 0).first() else {
       to_blame.extend(links.filter(at => could_ease(site, trial, chain, at)))
@@ -119,12 +137,23 @@ fn choices_at(site: Plant, at: Size, remedy: Remedy) -> List<Remedy> {
 
 // Settles the links where a kind breaks the order of the resorts, by trying each choice in turn,
 // but only for as long as the link is in the way.
-fn try_each_way(site: Plant, remedies: [Remedy], is_open: [Bool]) -> Attempt {
+fn try_each_way(
+  site: Plant,
+  remedies: [Remedy],
+  is_open: [Bool],
+  edit allowance: Allowance,
+) -> Attempt {
   proved require remedies.size == site.links.size
-  claim if result is :settled(found) { found.size == site.links.size and settles(site, found) }
+  claim if result is :settled(found) {
+    found.size == site.links.size and can_work(apply(site, found))
+  }
 
-  attempt =
-    try_resorts(site, remedies, at => is_open[at] and not is_beside_a_kind(site, site.links[at]))
+  attempt = try_resorts(
+    site,
+    remedies,
+    edit allowance,
+    at => is_open[at] and not is_beside_a_kind(site, site.links[at]),
+  )
   in_the_way = match attempt {
     :stuck(links) => links.filter(at => is_open[at] and is_beside_a_kind(site, site.links[at]))
     :settled(found) => List
@@ -136,7 +165,12 @@ fn try_each_way(site: Plant, remedies: [Remedy], is_open: [Bool]) -> Attempt {
   var still_open = copy is_open, to_blame = Set<Size>()
   still_open[at] = false
   for remedy in choices_at(site, at, remedies[at]) {
-    outcome = try_each_way(site, changed(remedies, at, remedy), still_open)
+    if allowance.checks <= 0 {
+      allowance.has_run_out = true
+      break
+    }
+
+    outcome = try_each_way(site, changed(remedies, at, remedy), still_open, edit allowance)
     :stuck(links) = outcome else return outcome
     to_blame.extend(links)
     if not links.has(at) { break }
@@ -146,11 +180,23 @@ fn try_each_way(site: Plant, remedies: [Remedy], is_open: [Bool]) -> Attempt {
 }
 
 // Settles the plant by adding, regrading or dropping airlocks at the links that may change. Returns
-// none if that can't be done.
-fn rearranged(site: Plant, remedies: [Remedy], may_change: fn(Size) -> Bool) -> List<Remedy>? {
+// none if that can't be done, or the allowance runs out first.
+fn rearranged(
+  site: Plant,
+  remedies: [Remedy],
+  edit allowance: Allowance,
+  may_change: fn(Size) -> Bool,
+) -> List<Remedy>? {
   proved require remedies.size == site.links.size
-  claim if result is some(found) { found.size == site.links.size and settles(site, found) }
+  claim if result is some(found) {
+    found.size == site.links.size and can_work(apply(site, found))
+  }
 
+  allowance.checks = max(allowance.checks, allowance.share)
   is_open = List.filled_by(remedies.size, at => may_change(at))
-  if try_each_way(site, remedies, is_open) is :settled(found) { found } else { none }
+  if try_each_way(site, remedies, is_open, edit allowance) is :settled(found) {
+    found
+  } else {
+    none
+  }
 }

@@ -1,7 +1,7 @@
 // Everything that the program has to say about a plan: its pressures, and what's wrong with it.
 part review_spec
 
-import ./airlocks { Remedy }
+import ./airlocks { Advice, Remedy }
 import ./grid { Edge, Place, Tile }
 import ./plan { Plan, Room, Route }
 import ./plant { AirlockKind, Flow, Grade, Plant }
@@ -23,10 +23,11 @@ pub data Finding { kind: Kind, place: Place, text: Text }
 // `shortfall` is how many pascals the demands of the chain are from fitting.
 pub type Verdict = assigned(List<Int>) | impossible(shortfall: Int)
 
-pub data Review { verdict: Verdict, findings: List<Finding> }
+// `is_cut_short` is true if the search for its advice was.
+pub data Review { verdict: Verdict, findings: List<Finding>, is_cut_short: Bool = false }
 
 // `standing` is the advice to keep if it still helps, from `standing_advice`.
-pub fn Review.of(drawing: Plan, standing: [Remedy] = []) -> Review {
+pub fn Review.of(drawing: Plan, standing: Advice = Advice {}) -> Review {
   claim if result.verdict is :assigned(levels) { pressures.works(drawing.plant(), levels) }
   claim if result.verdict is :impossible(_) {
     every levels: List<Int> { not pressures.works(drawing.plant(), levels) }
@@ -39,7 +40,9 @@ pub fn Review.of(drawing: Plan, standing: [Remedy] = []) -> Review {
   }
 
   claim if result.verdict is :impossible(_) {
-    shows_advice(result.findings, drawing.doors.keys(), airlocks.advise(drawing.plant(), standing))
+    advice = airlocks.advise(drawing.plant(), standing)
+    shows_advice(result.findings, drawing.doors.keys(), advice.remedies)
+      and result.is_cut_short == advice.is_cut_short
   }
 
   claim if result.verdict is :assigned(levels) {
@@ -60,11 +63,15 @@ pub fn Review.of(drawing: Plan, standing: [Remedy] = []) -> Review {
       verdict: :assigned(levels),
       findings: others + weak_door_warnings(drawing, site, levels),
     }
-    :conflict(chain) => Review {
-      verdict: :impossible(chain.sum(demand => pressures.gap_of(site, demand).size)),
-      findings: chain_findings(drawing, site, chain)
-        + remedy_findings(drawing, site, standing)
-        + others,
+    :conflict(chain) => {
+      advice = airlocks.advise(site, standing)
+      Review {
+        verdict: :impossible(chain.sum(demand => pressures.gap_of(site, demand).size)),
+        findings: chain_findings(drawing, site, chain)
+          + remedy_findings(drawing, site, advice.remedies)
+          + others,
+        is_cut_short: advice.is_cut_short,
+      }
     }
   }
 }
@@ -97,8 +104,8 @@ pub fn Review.advised_airlock(self, edge: Edge) -> (Grade, AirlockKind)? {
 // Returns what's left of this review's advice about `before`, for each door of `after`. Airlocks
 // are built one at a time, and fresh advice after each could make a waste of those already built.
 // None is left if a rule has changed.
-pub fn Review.standing_advice(self, before: Plan, after: Plan) -> List<Remedy> {
-  if @verdict is :assigned(_) or after.rules != before.rules { return [] }
+pub fn Review.standing_advice(self, before: Plan, after: Plan) -> Advice {
+  if @verdict is :assigned(_) or after.rules != before.rules { return Advice {} }
 
   var advice = Map<Edge, Remedy>()
   for finding in @findings {
@@ -111,7 +118,10 @@ pub fn Review.standing_advice(self, before: Plan, after: Plan) -> List<Remedy> {
     if finding.kind is :beyond_airlock { advice[edge] = :shut }
   }
 
-  after.doors.map((edge, _) => advice.get(edge) else :leave)
+  Advice {
+    remedies: after.doors.map((edge, _) => advice.get(edge) else :leave),
+    is_cut_short: @is_cut_short,
+  }
 }
 
 // Redrawing renumbers rooms, and names may change or repeat, so this goes by their settings. Those
@@ -183,14 +193,14 @@ fn chain_findings(drawing: Plan, site: Plant, chain: [Demand]) -> List<Finding> 
   })
 }
 
-fn remedy_findings(drawing: Plan, site: Plant, standing: [Remedy]) -> List<Finding> {
-  proved require site.links.size == drawing.doors.size
-  claim shows_advice(result, drawing.doors.keys(), airlocks.advise(site, standing))
+fn remedy_findings(drawing: Plan, site: Plant, remedies: [Remedy]) -> List<Finding> {
+  proved require site.links.size == drawing.doors.size and remedies.size == site.links.size
+  claim shows_advice(result, drawing.doors.keys(), remedies)
   claim every finding in result { finding.kind is :needs_airlock(_, _) | :beyond_airlock }
 
   edges = drawing.doors.keys()
   var findings = List<Finding>()
-  for at, remedy in airlocks.advise(site, standing) {
+  for at, remedy in remedies {
     door = drawing.door_name(site.links[at])
     (kind, text) = match remedy {
       :leave => continue

@@ -236,7 +236,7 @@ test "no redrawing changes the advice, if the doors still join the same rooms" (
   var drawing = factory(seed), dice = random.new(seed)
 
   // This starts from other advice than a fresh search would give, so that one can't pass for it.
-  var report = Review.of(drawing, List.filled(drawing.doors.size, Remedy.shut))
+  var report = Review.of(drawing, Advice { remedies: List.filled(drawing.doors.size, Remedy.shut) })
   advice = advice_in(report)
   for _ in 0..6 {
     before = copy drawing

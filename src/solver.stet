@@ -77,6 +77,7 @@ pub fn raise(gaps: [Gap], start: [Int]) -> Solution {
   claim is_right(result, gaps, start.size)
 
   var levels = copy start, raised_by = List<Size?>.filled(start.size, none)
+  var has_pushed = List.filled(start.size, false)
   loop {
     var is_settled = true
     for at, gap in gaps {
@@ -85,7 +86,13 @@ pub fn raise(gaps: [Gap], start: [Int]) -> Solution {
 
       needed = levels[gap.low] + gap.size
       if levels[gap.high] >= needed { continue }
-      if find_loop(gaps, levels, raised_by, at) is some(chain) { return :impossible(chain) }
+
+      // A loop can only lead back to a level that has pushed another up.
+      has_pushed[gap.low] = true
+      if has_pushed[gap.high] and find_loop(gaps, levels, raised_by, at) is some(chain) {
+        return :impossible(chain)
+      }
+
       levels[gap.high] = needed
       raised_by[gap.high] = at
       is_settled = false

@@ -1,6 +1,6 @@
 import ./desk { Desk }
 import ./example
-import ./plans { row_of }
+import ./plans { cascade_row, row_of }
 import ./plant
 
 test "the example fits a small terminal" {
@@ -47,4 +47,26 @@ test "a room that runs off the screen still shows its whole pressure" {
   drawing.change_room(5, room => room.fixed = -25)
   var user = Desk(drawing, (90, 24))
   expect user.press("").contains("C -25")
+}
+
+test "the screen says that the search was cut short, for as long as its advice stands" {
+  set_time_limit(120s)
+  var small = Desk(cascade_row(20), (160, 50))
+  expect small.press("").contains("Put a grade") and not small.press("").contains("cut short")
+
+  var user = Desk(cascade_row(54), (160, 50))
+  var left = user.state.report().findings.filter(finding => finding.kind is :needs_airlock(_, _))
+  while left.pop() is some(finding) {
+    expect user.press("").contains("The search for airlocks was cut short.")
+    user.state.cursor = finding.place
+    _ = user.press("a")
+    expect user.state.report().findings.filter_map(each => if each.kind is :needs_airlock(_, _) {
+      (each.kind, each.place)
+    } else {
+      none
+    }) == left.map(each => (each.kind, each.place))
+  }
+
+  screen = user.press("")
+  expect screen.contains("Pressures work") and not screen.contains("cut short")
 }

@@ -48,6 +48,8 @@ def check(what, steps):
     finally:
         program.kill()
         program.wait()
+        os.close(terminal)
+        os.close(child_end)
 
 
 opening = (b"", [b"No pressures work", b"must be 15 Pa above", b"Put a grade"])
