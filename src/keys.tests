@@ -31,6 +31,15 @@ test "a room is extended, cut and erased, and each is undone" {
   }
 }
 
+test "a room that's cut twice gives three names" {
+  var user = Desk(Plan())
+  _ = user.press("r→→→→→→→\rHall\r←←c\r←←←←←←c\r")
+  drawing = user.state.drawing()
+  expect grid.rectangle(Tile(0, 0), Tile(7, 0))
+      .map(tile => drawing.rooms[drawing.room_at(tile)].name)
+    == ["Hall", "Hall", "Hall", "Outside", "Hall (3)", "Hall (3)", "Outside", "Hall (2)"]
+}
+
 fn Desk.press_at(edit self, place: grid.Place, keys: Str) -> Text {
   @state.cursor = place
   @press(keys)
