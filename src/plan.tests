@@ -58,3 +58,35 @@ test "each room is one piece, and each door is in a wall" (strokes: List<Stroke>
   for at, tiles in drawing.tiles_by_room() { expect grid.pieces(tiles).size == Int(at != outside) }
   expect drawing.plant().links.all(link => link.first != link.second)
 }
+
+type Cell = Int where 0 <= it <= 6
+
+test "however rooms are cut, a new piece takes the lowest number that's free" (
+  cuts: List<(Cell, Cell, Cell, Bool)>,
+) {
+  // Two rooms have names that a piece of Hall might want, and one of them is drawn before it.
+  var drawing = Plan()
+  for y, name in ["Hall (2)", "Hall", "Hall (4)"] {
+    drawing.add_room(Room { name, grade: :d }, grid.rectangle(Tile(0, y), Tile(6, y)))
+  }
+
+  for (x, y, to_y, is_wide) in cuts {
+    before = copy drawing
+    tiles = grid.rectangle(Tile(x, y % 3), Tile(if is_wide { 0 } else { x }, to_y % 3))
+    if y < 4 {
+      drawing.give_tiles(outside, tiles)
+    } else {
+      drawing.add_room(Room { name: drawing.unused_name("Room"), grade: :d }, tiles)
+    }
+
+    expect Set.of(names(drawing)).size == drawing.rooms.size
+    for tile, at in drawing.floor {
+      (was, now) = (before.rooms[before.room_at(tile)].name, drawing.rooms[at].name)
+      if tiles.has(tile) or now == was { continue }
+      number =
+        now.strip_prefix("{was} (")?.strip_suffix(")")?.to_int() else panic("{now} from {was}")
+      expect number >= 2
+      for lower in 2..number { expect names(drawing).has("{was} ({lower})") }
+    }
+  }
+}
