@@ -40,6 +40,7 @@ None.
 - A skip counts both ways, so a route from B to D is flagged like one from D to B.
 - A route can't be traced through a wall, or for staff through a hatch. If a later change puts one in its way, it's flagged there.
 - A new room is grade D, and covers whatever was there. A room that's cut in two becomes two rooms, and a door goes when its wall does.
+- The largest piece of a cut room keeps its name. Each other takes the lowest number from 2 that gives a name no other room has, as in "Hall (3)". I may still type the same name twice.
 - If a save finds that something else has changed the file, or that it can't be written, the screen says "Not saved". A plan that I've changed is saved once more at the end. If that fails, the plan is printed, and the exit code is 1, unless a signal stopped the program, which then ends by that signal.
 - A file counts as an earlier schedule only if `w` could have written it byte for byte. So one with added notes, columns or blank lines stays, as does one with other quoting or line endings, or a pressure beyond 100,000 Pa. A plan whose own name ends in `.csv` gets no schedule.
 - In a schedule, doors are level if they're on the same row of the screen, so a door in a side wall comes before one in the wall below it. A name with a line break is quoted too, and one that a spreadsheet might take for a formula is written as it is. A dot that begins the plan's name doesn't start an ending.

@@ -98,5 +98,5 @@ The proofs and the program look up a tile's room by the same line of code, so a 
 - That building the advised airlocks one at a time, in any order, ends the conflict if there's space for them, and that `a` finds a place where there is one. That the rest of the advice stays as it was, with its kinds, while you build or redraw.
 - That a chain is a loop that passes each room only once, how many pascals it conflicts by, the kinds that it names, that those two warnings about airlocks are given only where they're due, the other warnings, and the flags for a route that meets a wall or a hatch.
 - The schedule's text, its file's name, that it's written before the next key, and what the screen says of it. That `w` does replace its own last schedule, and spares a plan named `.csv`, and a schedule with other quoting or line endings. Tests compare the schedules of generated factories with what's on the screen.
-- The keys, the dialog that shows and changes the rules, undo, and that each room stays in one piece.
+- The keys, the dialog that shows and changes the rules, undo, that each room stays in one piece, and the names of pieces that are cut off.
 - That what's saved reads back as the same plan, and that it's saved as you go. Tests cover a failing disk, a kill, a power loss, and two runs that save at once.

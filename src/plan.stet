@@ -201,6 +201,7 @@ fn tidied(old_rooms: [Room], old_floor: Map<Tile, Size>) -> (List<Room>, Map<Til
   claim every tile, room in old_floor { room == outside or result.1.has(tile) }
 
   var rooms: List<Room> = [old_rooms[outside]], floor = Map<Tile, Size>()
+  var taken = Set.of(Set.of(old_floor.values()).map(at => old_rooms[at].name))
   for at, tiles in tiles_of_each(old_rooms.size, old_floor) {
     invariant every tile, owner in old_floor { owner == outside or owner >= at or floor.has(tile) }
 
@@ -218,12 +219,24 @@ fn tidied(old_rooms: [Room], old_floor: Map<Tile, Size>) -> (List<Room>, Map<Til
 
       for tile in piece { floor[tile] = rooms.size }
       rooms.push(
-        if number == 0 { room } else { Room { ..room, name: "{room.name} ({number + 1})" } }
+        if number == 0 {
+          room
+        } else {
+          Room { ..room, name: take_piece_name(room.name, edit taken) }
+        }
       )
     }
   }
 
   (rooms, floor)
+}
+
+// Returns the first of "Hall (2)", "Hall (3)" and so on that isn't taken, and takes it.
+fn take_piece_name(name: Str, edit taken: Set<Text>) -> Text {
+  var number = 2
+  while taken.has("{name} ({number})") { number += 1 }
+  taken.add("{name} ({number})")
+  "{name} ({number})"
 }
 
 pub fn Plan.change_room(edit self, room: Size, change: fn(edit Room)) {
