@@ -51,6 +51,11 @@ While pressures work, `w` writes the door schedule beside the plan, so `factory.
 
 Air goes from From to To, and in still air From is the room on the left or above. `w` replaces the last schedule only if each row is one that it could have written: the grades are their letters, the numbers are whole and in its own form, and the drop is From's pressure less To's, and isn't negative. Any other file stays, such as one with a reading typed over a drop, and the screen says to move or delete it. A changed name, a row that still adds up, or another plan's schedule can't be told from your last one, and is replaced. So keep your own changes in a copy.
 
+## What it may touch
+Its limits in package.stet let it read and edit any file that you can, though it can't use the network or start other programs. That's because the schedule goes beside the plan, in any folder, and a limit can't name a file beside an argument. A pattern such as `*.csv` covers only the working folder, and none covers folders of every depth, so a narrower limit would stop `w` for some plans.
+
+So nothing outside the program confines it to the plan and its schedule. Only the two modules that save those may use files, and what they may replace is proved below. That they pick the right names is only tested.
+
 ## What's proved
 These hold for any drawing and any rules, if the program gives an answer. How soon it answers isn't proved.
 
