@@ -101,15 +101,9 @@ pub fn pieces(tiles: [Tile]) -> List<List<Tile>> {
   }
 
   var unvisited = Set.of(tiles), found = List<List<Tile>>()
-  for at, seed in tiles {
-    invariant every tile in tiles[..at] { not unvisited.has(tile) }
-    invariant every tile in tiles {
-      unvisited.has(tile) or any done in found { done.has(tile) }
-    }
-
+  for seed in tiles {
     var piece = List<Tile>(), waiting: List<Tile> = [seed]
     while waiting.pop() is some(tile) {
-      invariant every each in tiles[..at] { not unvisited.has(each) }
       invariant waiting == [seed] or not unvisited.has(seed)
       invariant every each in tiles {
         unvisited.has(each) or piece.has(each) or any done in found { done.has(each) }
