@@ -34,7 +34,7 @@ None.
 - In fresh advice, each airlock has the first of cascade, bubble and sink that works at its grade with the rest of the advice, and is plain only if none does. A cascade works only if it wouldn't get the cascade's warning. Advice never changes the kind of an airlock that's drawn.
 - Where no airlock is advised, `a` takes the first of those kinds that keeps the pressures working, and passes over a cascade that would get the cascade's warning. If none does, or there's a conflict, it builds a plain one.
 - The advised airlocks may not be the fewest. Fresh advice from a full search marks a door to be removed only if no airlocks, one to a door, could keep it beside the doors that stay. Rule 5 counts on its removal. Two airlocks in a row are never advised at one door, only hinted at.
-- Where the search for airlocks is cut short, a door may be marked for removal that airlocks could have kept. That advice stands like any other, with its notice, and the search isn't taken up again until it's worked out afresh.
+- Advice from a search that was cut short stands like any other, with its notice. The search isn't taken up again until the advice is worked out afresh.
 - Advice stays as it is, kinds and all, while I follow it, redraw or rename, for as long as it's enough and each part is needed. It's worked out afresh when a rule or a room's grade, purpose, kind or fixed pressure changes, and when the file is opened.
 - Building an airlock takes one tile from either side of the door. It's refused if that would take a whole room, cut one in two, or take another door. In a small room, one airlock can use up the place for the next.
 - A skip counts both ways, so a route from B to D is flagged like one from D to B.
