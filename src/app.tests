@@ -1,4 +1,5 @@
 import random
+import ./desk { Desk }
 import ./factories { factory, with_airlocks }
 import ./plans { airlock, below, right_of, room, row_of, suite_of }
 import ./review { Finding, Kind }
@@ -266,7 +267,9 @@ fn rename(edit state: App, at: Size, name: Str) {
   state.answer(:name, at)
 }
 
-test "renaming an airlock halfway through the advice leaves the rest of it" {
+// Four rooms in a square. Once two of their four airlocks are built, fresh advice would differ from
+// what's left.
+fn filling_suite() -> Plan {
   var drawing = suite_of([Room { name: "Fill", grade: :b, fixed: 45 }, room("Store", :d)])
   drawing.add_room(airlock("Entry", :a, :bubble), grid.rectangle(Tile(0, 3), Tile(2, 5)))
   drawing.add_room(
@@ -277,7 +280,11 @@ test "renaming an airlock halfway through the advice leaves the rest of it" {
     drawing.put_door(edge, Door {})
   }
 
-  var state = App(drawing)
+  drawing
+}
+
+test "renaming an airlock halfway through the advice leaves the rest of it" {
+  var state = App(filling_suite())
   for edge in [right_of(5, 4), below(1, 5)] {
     state.cursor = :edge(edge)
     state.build_airlock()
@@ -292,6 +299,25 @@ test "renaming an airlock halfway through the advice leaves the rest of it" {
   expect state.drawing().rooms[3].name == "Gowning" and advice_shown(state) == left
   for (kind, place) in left { follow(edit state, kind, place) }
   expect state.report().verdict is :assigned(_)
+}
+
+test "undo and redo bring back the advice that each drawing had" {
+  var user = Desk(filling_suite())
+  for edge in [right_of(5, 4), below(1, 5)] { _ = user.press_at(:edge(edge), "a") }
+  _ = user.press_at(:tile(Tile(1, 4)), "nGowning\r")
+  all: List<(Kind, Place)> = [
+    (:needs_airlock(:b, :sink), :edge(below(1, 2))),
+    (:needs_airlock(:b, :cascade), :edge(below(1, 5))),
+    (:needs_airlock(:d, :bubble), :edge(right_of(5, 4))),
+    (:needs_airlock(:d, :bubble), :edge(below(4, 5))),
+  ]
+  expect user.press("u").contains("Entry: grade A") and advice_shown(user.state) == [all[0], all[3]]
+  expect user.press("U").contains("Gowning: grade A")
+  expect advice_shown(user.state) == [all[0], all[3]]
+  _ = user.press("uu")
+  expect advice_shown(user.state) == [all[0], all[1], all[3]]
+  _ = user.press("u")
+  expect advice_shown(user.state) == all
 }
 
 // Returns the pressures, the chain, the advice and the flags, without their words.

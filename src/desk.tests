@@ -2,6 +2,7 @@
 import extra/term_ui as ui
 import extra/tui
 import ./app { App }
+import ./grid { Place }
 import ./plan { Plan }
 import ./view
 
@@ -17,6 +18,11 @@ pub fn Desk.press(edit self, keys: Str) -> Text {
     keys.replace("↑", "\x1b[A").replace("↓", "\x1b[B").replace("→", "\x1b[C").replace("←", "\x1b[D")
   @session.send_keys(typed, uses_alt: false)
   @render().text()
+}
+
+pub fn Desk.press_at(edit self, place: Place, keys: Str) -> Text {
+  @state.cursor = place
+  @press(keys)
 }
 
 pub fn Desk.render(edit self) -> tui.Frame {

@@ -31,18 +31,40 @@ test "a room is extended, cut and erased, and each is undone" {
   }
 }
 
+fn Desk.name_at(self, tile: Tile) -> Text {
+  @state.drawing().rooms[@state.drawing().room_at(tile)].name
+}
+
 test "a room that's cut twice gives three names" {
   var user = Desk(Plan())
   _ = user.press("r→→→→→→→\rHall\r←←c\r←←←←←←c\r")
-  drawing = user.state.drawing()
-  expect grid.rectangle(Tile(0, 0), Tile(7, 0))
-      .map(tile => drawing.rooms[drawing.room_at(tile)].name)
+  expect grid.rectangle(Tile(0, 0), Tile(7, 0)).map(tile => user.name_at(tile))
     == ["Hall", "Hall", "Hall", "Outside", "Hall (3)", "Hall (3)", "Outside", "Hall (2)"]
 }
 
-fn Desk.press_at(edit self, place: grid.Place, keys: Str) -> Text {
-  @state.cursor = place
-  @press(keys)
+test "a piece of a piece is named after the piece" {
+  var user = Desk(Plan())
+  _ = user.press("r→→→→→→→→→\rHall\r")
+  for x in [5, 8] { _ = user.press_at(:tile(Tile(x, 0)), "c\r") }
+  expect [0, 6, 9].map(x => user.name_at(Tile(x, 0))) == ["Hall", "Hall (2)", "Hall (2) (2)"]
+}
+
+test "Delete erases a room, and new rooms take the lowest numbers that are free" {
+  var user = Desk(Plan())
+  for x in [0, 1] { _ = user.press_at(:tile(Tile(x, 0)), "r\r\r") }
+  expect [0, 1].map(x => user.name_at(Tile(x, 0))) == ["Room 1", "Room 2"]
+  _ = user.press_at(:tile(Tile(0, 0)), "\x1b[3~")
+  for x in [2, 3] { _ = user.press_at(:tile(Tile(x, 0)), "r\r\r") }
+  expect [0, 1, 2, 3].map(x => user.name_at(Tile(x, 0)))
+    == ["Outside", "Room 2", "Room 1", "Room 3"]
+}
+
+test "spaces around a name are dropped, and spaces alone change nothing" {
+  var user = Desk(suite_of([room("Store", :d)]))
+  expect user.press("n   \r").contains("Store: grade D")
+  expect user.press("u").contains("There's nothing to undo.")
+  _ = user.press("n  Wet store \r")
+  expect user.name_at(Tile(0, 0)) == "Wet store"
 }
 
 fn Desk.schedule_rows(edit self) -> List<Text> {
@@ -164,6 +186,26 @@ test "a key that can't act says why, and changes nothing" {
   var user = Desk(Plan())
   expect user.press(key).contains(notice) and user.state.drawing() == Plan()
   expect not user.press("→").contains(notice)
+}
+
+test "in a plan that has just been opened, there's no redo, route or flag to go to" {
+  (key, notice) = each(
+    ("U", "There's nothing to redo."),
+    ("v", "There are no routes yet. Press s or m to trace one."),
+    ("X", "Press v to show the route first."),
+    ("\t", "Nothing is flagged."),
+  )
+  var user = Desk(suite_of([room("Store", :d)]))
+  expect user.press(key).contains(notice)
+}
+
+test "the sheet's last wall can have a door, and the cursor stops there" {
+  var drawing = Plan()
+  drawing.add_room(room("Store", :d), [Tile(1_000_000, 0)])
+  var user = Desk(drawing)
+  expect user.press("→d→").contains("That's the end of the sheet.")
+  expect user.state.cursor == :edge(right_of(1_000_000, 0))
+  expect user.schedule_rows() == ["door,Store,D,10,Outside,U,0,10"]
 }
 
 test "a skip is flagged while it's traced, and stays flagged when the route is hidden" {

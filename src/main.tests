@@ -253,6 +253,26 @@ test "w spares a schedule that has a reading typed into it, and says what to do"
   expect Fs.files["plant.csv"] == edited and screens[0].contains("move or delete plant.csv")
 }
 
+test "w spares a schedule with a blank line, no last newline or a byte-order mark" {
+  run_as_written()
+  open_with(gowning_suite(:cascade))
+  _ = screens_after(["w"])
+  written = Fs.files["plant.csv"].utf8() else panic("a schedule is text")
+  edited: Text = each("{written}\n", "{written.trim_end()}", "\u{feff}{written}")
+  Fs.files["plant.csv"] = copy edited.bytes
+  expect screens_after(["w"])[0].contains("move or delete plant.csv")
+  expect Fs.files["plant.csv"] == edited
+}
+
+test "w replaces a schedule in which only a name has been changed" {
+  run_as_written()
+  open_with(gowning_suite(:cascade))
+  _ = screens_after(["w"])
+  Fs.files["plant.csv"] = Fs.files["plant.csv"].replace("Lobby", "Foyer")
+  expect screens_after(["w"])[0].contains("Wrote plant.csv")
+  expect Fs.files["plant.csv"] == gowning_schedule
+}
+
 test "w writes the new pressures if the last schedule is untouched or deleted" {
   run_as_written()
   open_with(gowning_suite(:cascade))

@@ -79,6 +79,18 @@ test "an airlock of one tile shows them too, whatever marks it has" {
     == ["│Lock?│ CAS?│ BUB?│ SNK?│", "│  D  ■  D  │  D  1✗ D  │"]
 }
 
+test "in a room of one tile, a long pressure crowds out the space, the grade and then its own end" {
+  var drawing = Plan()
+  levels: List<plant.Pascals> = [99, -100, 1000, -1000, -10000]
+  for x, fixed in levels {
+    drawing.add_room(plan.Room { ..airlock("Gowning", :d, :bubble), fixed }, [Tile(x, 0)])
+  }
+
+  drawing.add_room(plan.Room { name: "Store", grade: :d, fixed: 100 }, [Tile(5, 0)])
+  expect painted(drawing, (37, 3)).frame.text().lines()[1..]
+    == ["│ BUB?│ BUB?│ BUB?│ BUB?│ BUB?│Store│", "│D +99│D-100│+1000│-1000│-100…│+100 │"]
+}
+
 test "a highlight covers its tiles, and may run off the screen" {
   var picture = painted(row_of([:d, :c]), (25, 7))
   before = picture.frame.text()

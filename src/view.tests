@@ -1,6 +1,7 @@
 import ./desk { Desk }
 import ./example
-import ./plans { cascade_row, row_of }
+import ./plan { Plan }
+import ./plans { cascade_row, right_of, row_of }
 import ./plant
 
 test "the example fits a small terminal" {
@@ -69,4 +70,36 @@ test "the screen says that the search was cut short, for as long as its advice s
 
   screen = user.press("")
   expect screen.contains("Pressures work") and not screen.contains("cut short")
+}
+
+test "advice that was cut short comes back with an undo, and goes when a rule is eased" {
+  set_time_limit(120s)
+  notice = "The search for airlocks was cut short."
+
+  // Where a search is cut short, it matters in which order the doors were drawn.
+  (drawing, count) = each((with_doors_in_order(cascade_row(54)), 44), (cascade_row(54), 45))
+  var user = Desk(drawing, (160, 50))
+  opened = copy user.state.report()
+  expect user.press("").contains(notice) and user.airlock_count() == count
+  expect user.press_at(:edge(right_of(5, 1)), "a").contains(notice)
+  expect user.airlock_count() == count - 1
+  expect user.press("u").contains(notice) and user.state.report() == opened
+
+  screen = user.press("o↓↓↓↓{"\x1b[1;2C".repeat(3)}\r")
+  expect user.state.drawing().rules.max_across_door == 30
+  expect not screen.contains(notice) and user.airlock_count() == 26
+}
+
+fn Desk.airlock_count(self) -> Int {
+  @state.report().findings.count(finding => finding.kind is :needs_airlock(_, _))
+}
+
+fn with_doors_in_order(take drawing: Plan) -> Plan {
+  for edge in drawing.doors.keys().sorted_by(edge => edge.reading_order()) {
+    door = drawing.doors[edge]
+    drawing.remove_door(edge)
+    drawing.put_door(edge, door)
+  }
+
+  drawing
 }
