@@ -41,6 +41,20 @@ test "the conflict doesn't end with advice left over" {
   expect_advice_to_hold(factory(1218339472893), 1)
 }
 
+test "an airlock that's built inside one just like it is no longer advised, and the rest still is" {
+  var state = App(with_airlocks(factory(7180), 7180))
+  edge = right_of(4, 2)
+  rest = advice_shown(state).filter(((_, place)) => place != :edge(edge))
+  before = copy state.drawing()
+  state.cursor = :edge(edge)
+  state.build_airlock()
+
+  lock = state.drawing().rooms.size - 1
+  host = before.rooms[before.room_at(state.drawing().tiles_by_room()[lock][0])]
+  expect Room { ..state.drawing().rooms[lock], name: host.name } == host
+  expect rest.size == 3 and advice_shown(state) == rest
+}
+
 // Advice that was worked out afresh after each airlock ended by asking for a door to be removed.
 fn between_fixed_rooms() -> Plan {
   var drawing = row_of([:c, :c, :unclassified])
