@@ -1,7 +1,9 @@
 // A plan together with its review, and the versions to undo and redo.
 import ./airlocks { Advice }
+import ./grid { Edge }
 import ./plan { Plan, Room }
 import ./review { Review }
+import ./standing_advice { Change }
 
 // A drawing, and the advice that it took over from the one before.
 data Version { drawing: Frozen<Plan>, standing: Frozen<Advice> }
@@ -28,19 +30,23 @@ pub fn Document.new(take drawing: Plan) -> Document {
   Document { report: Frozen.of(Review.of(drawing)), drawing: Frozen.of(drawing) }
 }
 
-// Keeps as much of the advice as still applies.
+// Changes the floor, the doors, the routes or the rules.
 pub fn Document.change(edit self, change: fn(edit Plan)) {
   var next = copy @drawing.value
   change(edit next)
-  standing = @report.standing_advice(@drawing.value, next)
-  @move_on_to(next, Frozen.of(standing))
+  @move_on_to(next, :other)
 }
 
-// Changes a room's settings, after which the advice is worked out afresh.
+// `built` is the drawing with a new airlock at the door at `edge`.
+pub fn Document.add_airlock(edit self, take built: Plan, edge: Edge) {
+  @move_on_to(built, :airlock_built(edge))
+}
+
+// Changes a room's grade, purpose, kind or fixed pressure.
 pub fn Document.change_room(edit self, room: Size, change: fn(edit Room)) {
   var next = copy @drawing.value
   next.change_room(room, change)
-  @move_on_to(next, Frozen.of(Advice {}))
+  @move_on_to(next, :room_settings)
 }
 
 pub fn Document.rename(edit self, room: Size, name: Str) {
@@ -49,13 +55,15 @@ pub fn Document.rename(edit self, room: Size, name: Str) {
 
   var next = copy @drawing.value
   next.change_room(room, each => each.name = name)
-  @move_on_to(next, @standing)
+  @move_on_to(next, :rename)
 }
 
-fn Document.move_on_to(edit self, take next: Plan, standing: Frozen<Advice>) {
+fn Document.move_on_to(edit self, take next: Plan, change: Change) {
   if next == @drawing.value { return }
+  standing =
+    standing_advice.outlasting(change, @drawing.value, next, @standing.value, shown: @report.advice)
   @future.clear()
-  @past.push(@switch_to(Version { drawing: Frozen.of(next), standing }))
+  @past.push(@switch_to(Version { drawing: Frozen.of(next), standing: Frozen.of(standing) }))
 }
 
 // Returns false if there's nothing to undo.

@@ -153,7 +153,8 @@ pub fn App.build_airlock(edit self) {
   (edge, _) = @door() else fail Refusal.needs_door
   (grade, kind) = @report().advised_airlock(edge) else @usual_airlock(edge)
   built = airlock_site.build(@drawing(), edge, grade, kind) else fail Refusal.no_room_for_airlock
-  @change(drawing => drawing = built)
+  @work.add_airlock(built, edge)
+  @finding = none
 }
 
 pub fn App.erase(edit self) {

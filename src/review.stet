@@ -23,10 +23,10 @@ pub data Finding { kind: Kind, place: Place, text: Text }
 // `shortfall` is how many pascals the demands of the chain are from fitting.
 pub type Verdict = assigned(List<Int>) | impossible(shortfall: Int)
 
-// `is_cut_short` is true if the search for its advice was.
-pub data Review { verdict: Verdict, findings: List<Finding>, is_cut_short: Bool = false }
+// The advice is empty unless there's a conflict. The findings put it into words, with all the rest.
+pub data Review { verdict: Verdict, advice: Advice = Advice {}, findings: List<Finding> }
 
-// `standing` is the advice to keep if it still helps, from `standing_advice`.
+// `standing` is the advice to keep if it still helps, as standing_advice.stet decides.
 pub fn Review.of(drawing: Plan, standing: Advice = Advice {}) -> Review {
   claim if result.verdict is :assigned(levels) { pressures.works(drawing.plant(), levels) }
   claim if result.verdict is :impossible(_) {
@@ -40,9 +40,10 @@ pub fn Review.of(drawing: Plan, standing: Advice = Advice {}) -> Review {
   }
 
   claim if result.verdict is :impossible(_) {
-    advice = airlocks.advise(drawing.plant(), standing)
-    shows_advice(result.findings, drawing.doors.keys(), advice.remedies)
-      and result.is_cut_short == advice.is_cut_short
+    result.advice == airlocks.advise(drawing.plant(), standing)
+      and shows_advice(result.findings, drawing.doors.keys(), result.advice.remedies)
+  } else {
+    result.advice == Advice {}
   }
 
   claim if result.verdict is :assigned(levels) {
@@ -70,7 +71,7 @@ pub fn Review.of(drawing: Plan, standing: Advice = Advice {}) -> Review {
         findings: chain_findings(drawing, site, chain)
           + remedy_findings(drawing, site, advice.remedies)
           + others,
-        is_cut_short: advice.is_cut_short,
+        advice,
       }
     }
   }
@@ -99,37 +100,6 @@ pub fn Review.advised_airlock(self, edge: Edge) -> (Grade, AirlockKind)? {
   }
 
   none
-}
-
-// Returns what's left of this review's advice about `before`, for each door of `after`. Airlocks
-// are built one at a time, and fresh advice after each could make a waste of those already built.
-// None is left if a rule has changed.
-pub fn Review.standing_advice(self, before: Plan, after: Plan) -> Advice {
-  if @verdict is :assigned(_) or after.rules != before.rules { return Advice {} }
-
-  var advice = Map<Edge, Remedy>()
-  for finding in @findings {
-    :edge(edge) = finding.place else continue
-    if not [edge.tile, edge.far_tile()].all(tile => is_in_same_room(before, after, tile)) {
-      continue
-    }
-
-    if finding.kind is :needs_airlock(grade, kind) { advice[edge] = :airlock(grade, kind) }
-    if finding.kind is :beyond_airlock { advice[edge] = :shut }
-  }
-
-  Advice {
-    remedies: after.doors.map((edge, _) => advice.get(edge) else :leave),
-    is_cut_short: @is_cut_short,
-  }
-}
-
-// Redrawing renumbers rooms, and names may change or repeat, so this goes by their settings. Those
-// can't tell a new airlock from one that it was built in, but only it comes with a new door.
-fn is_in_same_room(before: Plan, after: Plan, tile: Tile) -> Bool {
-  (was, now) = (before.rooms[before.room_at(tile)], after.rooms[after.room_at(tile)])
-  is_just_built = after.room_at(tile) >= before.rooms.size and after.doors.size > before.doors.size
-  Room { ..now, name: was.name } == was and not is_just_built
 }
 
 fn place_of_room(drawing: Plan, room: Size) -> Place { :tile(drawing.tiles_by_room()[room][0]) }

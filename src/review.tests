@@ -4,6 +4,7 @@ import ./example
 import ./factories { factory, with_airlocks }
 import ./plan { Door }
 import ./plans { Stroke, airlock, below, drawn_by, gowning_suite, right_of, room, row_of, suite_of }
+import ./standing_advice
 
 fn texts(drawing: Plan) -> List<Text> { Review.of(drawing).findings.map(finding => finding.text) }
 
@@ -236,12 +237,14 @@ test "no redrawing changes the advice, if the doors still join the same rooms" (
   var drawing = factory(seed), dice = random.new(seed)
 
   // This starts from other advice than a fresh search would give, so that one can't pass for it.
-  var report = Review.of(drawing, Advice { remedies: List.filled(drawing.doors.size, Remedy.shut) })
+  var standing = Advice { remedies: List.filled(drawing.doors.size, Remedy.shut) }
+  var report = Review.of(drawing, standing)
   advice = advice_in(report)
   for _ in 0..6 {
     before = copy drawing
     redraw_a_corner(edit drawing, edit dice)
-    report = Review.of(drawing, report.standing_advice(before, drawing))
+    standing = standing_advice.outlasting(:other, before, drawing, standing, shown: report.advice)
+    report = Review.of(drawing, standing)
     expect advice_in(report) == advice
   }
 }

@@ -54,7 +54,7 @@ fn findings(state: App, width: Size) {
 
   ui.panel(title, width: :fixed(width), border_style: Style { color }, () => {
     ui.text(summary(state), style: Style { bold: true })
-    if report.is_cut_short {
+    if report.advice.is_cut_short {
       ui.text("The search for airlocks was cut short. Better advice may exist.", style: Style {
         color: :yellow,
       })
