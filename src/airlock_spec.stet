@@ -5,9 +5,9 @@ spec fn airlock_count(remedies: [Remedy]) -> Int {
   remedies.count(remedy => remedy is :airlock(_, _))
 }
 
-// A link that's shut goes, and one with an airlock becomes two.
+// A link that's removed goes, and one with an airlock becomes two.
 spec fn link_count(remedies: [Remedy]) -> Int {
-  remedies.count(remedy => remedy is not :shut) + airlock_count(remedies)
+  remedies.count(remedy => remedy is not :remove) + airlock_count(remedies)
 }
 
 // The links of `after` from `position` on are what `remedy` makes of `link`. `lock` is the position
@@ -15,7 +15,7 @@ spec fn link_count(remedies: [Remedy]) -> Int {
 spec fn is_followed(after: Plant, link: Link, remedy: Remedy, position: Int, lock: Int) -> Bool {
   match remedy {
     :leave => after.links.get(position) == link
-    :shut => true
+    :remove => true
     :airlock(grade, kind) => after.spaces.get(lock)
         == Space { grade, is_dusty: false, fixed: none, airlock: kind }
       and after.links.get(position) is some(near)

@@ -8,8 +8,8 @@ part airlock_spec, rearranging
 import ./plant { AirlockKind, Grade, Link, Pascals, Plant, Space, outside }
 import ./pressures { Demand, can_work }
 
-// `shut` is for a link where no airlock was found to help.
-pub type Remedy = leave | airlock(Grade, AirlockKind) | shut
+// What to do about a link. It's removed only where no airlock was found to help.
+pub type Remedy = leave | airlock(Grade, AirlockKind) | remove
 
 // A remedy for each link. If the search for it was cut short, there may be better advice.
 pub data Advice { remedies: List<Remedy> = [], is_cut_short: Bool = false }
@@ -43,7 +43,7 @@ pub fn apply(site: Plant, remedies: [Remedy]) -> Plant {
   for at, link in site.links {
     match remedies[at] {
       :leave => links.push(link)
-      :shut => {}
+      :remove => {}
       :airlock(grade, kind) => {
         links.push(Link {
           ..link,
@@ -82,7 +82,7 @@ fn link_origins(remedies: [Remedy]) -> List<Size> {
   for at, remedy in remedies {
     match remedy {
       :leave => origins.push(at)
-      :shut => {}
+      :remove => {}
       :airlock(_, _) => origins.extend([at, at])
     }
   }
@@ -136,7 +136,7 @@ fn next_remedy(site: Plant, remedies: [Remedy], chain: [Size]) -> (Size, Remedy)
     if settles(site, changed(remedies, at, remedy)) { return (at, remedy) }
   }
 
-  helpful.first() else choices.first() else (ranked[0], Remedy.shut)
+  helpful.first() else choices.first() else (ranked[0], Remedy.remove)
 }
 
 // Returns the remedies that ask less of the engineer than `remedy`, least first.
@@ -144,7 +144,7 @@ fn milder_than(site: Plant, at: Size, remedy: Remedy) -> List<Remedy> {
   match remedy {
     :leave => []
     :airlock(_, _) => [:leave]
-    :shut => [Remedy.leave] + airlocks_for(site, at)
+    :remove => [Remedy.leave] + airlocks_for(site, at)
   }
 }
 
@@ -185,7 +185,7 @@ fn drop_needless(site: Plant, edit remedies: List<Remedy>, edit allowance: Allow
   }
 }
 
-// Settles one chain at a time. A link stays shut only if no airlocks would keep it, or the
+// Settles one chain at a time. A link is removed only if no airlocks would keep it, or the
 // allowance runs out.
 fn search(site: Plant, edit allowance: Allowance) -> List<Remedy> {
   claim result.size == site.links.size and can_work(apply(site, result))
@@ -196,10 +196,10 @@ fn search(site: Plant, edit allowance: Allowance) -> List<Remedy> {
     remedies[at] = remedy
   }
 
-  // This comes first because it keeps the best grades, where that's enough to open a link.
+  // This comes first because it keeps the best grades, where that's enough to keep a link.
   ease(site, edit remedies)
   for at in 0..site.links.size {
-    if remedies[at] is not :shut { continue }
+    if remedies[at] is not :remove { continue }
     remedies =
       rearranged(site, changed(remedies, at, :leave), edit allowance, _ => true) else continue
   }
@@ -259,7 +259,7 @@ pub fn advise(
   was_cut_short = stands and standing.is_cut_short
   if not was_cut_short { drop_needless(site, edit remedies, edit allowance) }
 
-  // Easing may put an airlock where a link was shut, and that needs a kind too.
+  // Easing may put an airlock where a link was to be removed, and that needs a kind too.
   loop {
     choose_kinds(site, edit remedies, kept: if stands { standing.remedies } else { [] })
     chosen = copy remedies

@@ -45,7 +45,7 @@ test "an airlock below both its neighbors protects a room that can't be raised e
 test "no airlock makes up for weak air handling, but other conflicts still get theirs" {
   rooms = [room(:d), dusty(:unclassified), dusty(:unclassified)]
   site = plant_of(rooms, [door(0, 1), door(2, 3)], Rules { highest: 9, lowest: 0, dust_drop: 5 })
-  expect advised(site) == [:shut, :airlock(:unclassified, :bubble)]
+  expect advised(site) == [:remove, :airlock(:unclassified, :bubble)]
 }
 
 test "a door isn't removed where two airlocks of other grades would keep it" {
@@ -63,7 +63,7 @@ test "nor where airlocks beside a bubble would keep it" {
 test "two airlocks aren't advised if each is needed only for the other" {
   rooms = [room(:b), Space { grade: :unclassified, fixed: 45 }]
   site = plant_of(rooms, [door(0, 1), door(0, 1), door(1, 2)], Rules { max_across_door: 15 })
-  expect advised(site) == [:leave, :leave, :shut]
+  expect advised(site) == [:leave, :leave, :remove]
 }
 
 fn can_be_assigned(site: Plant, remedies: [Remedy]) -> Bool {
@@ -87,7 +87,7 @@ test "the remedies settle the plant, and each is needed" (sketch: Sketch) {
       expect not can_be_assigned(site, changed(remedies, at, :leave))
     }
 
-    if remedy is :shut {
+    if remedy is :remove {
       expect airlocks_for(site, at)
         .all(other => not can_be_assigned(site, changed(remedies, at, other)))
     }
@@ -111,7 +111,7 @@ fn strained_plants(edit dice: random.Rng, count: Size) -> List<Plant> {
   plants + plants.map(site => with_airlocks(site, edit dice))
 }
 
-// Tries each grade of airlock, and none, at each of `doors`. They're shut in `remedies`.
+// Tries each grade of airlock, and none, at each of `doors`. They're removed in `remedies`.
 fn can_keep(site: Plant, remedies: [Remedy], doors: [Size]) -> Bool {
   if not can_be_assigned(site, remedies) { return false }
   at = doors.first() else return true
@@ -124,10 +124,10 @@ test "a door is removed only if no airlocks could keep it beside the doors that 
   var dice = random.new(seed)
   for site in strained_plants(edit dice, 10) {
     remedies = advised(site)
-    kept = List.filled_by(remedies.size, at => Size(at)).filter(at => remedies[at] is not :shut)
+    kept = List.filled_by(remedies.size, at => Size(at)).filter(at => remedies[at] is not :remove)
     for at, remedy in remedies {
-      if remedy is :shut {
-        expect not can_keep(site, List.filled(remedies.size, Remedy.shut), [at] + kept)
+      if remedy is :remove {
+        expect not can_keep(site, List.filled(remedies.size, Remedy.remove), [at] + kept)
       }
     }
   }
@@ -137,7 +137,7 @@ test "a door is removed only if no airlocks could keep it beside the doors that 
 fn any_advice(site: Plant, edit dice: random.Rng) -> List<Remedy> {
   kind_count = if dice.below(2) == 0 { 1 } else { AirlockKind.all.size }
   site.links.map(link => if dice.below(3) == 0 {
-    Remedy.shut
+    Remedy.remove
   } else {
     grade = grades_between(site.spaces[link.first].grade, site.spaces[link.second].grade)[0]
     Remedy.airlock(grade, AirlockKind.all[dice.below(kind_count)])
@@ -201,7 +201,7 @@ test "standing advice that's enough keeps its kinds, and then stays as it is" (s
 
 test "an airlock that takes the place of removing a door gets a kind" {
   site = plant_of([dusty(:d), dusty(:d)], [door(1, 2)])
-  expect advised(site, [:shut]) == [:airlock(:d, :bubble)]
+  expect advised(site, [:remove]) == [:airlock(:d, :bubble)]
 }
 
 type FewChecks = Size where it <= 60
@@ -243,5 +243,5 @@ test "a hard row doesn't leave two airlocks elsewhere that are needed only for e
     Link { ..door(sink, bubble), opening: :hatch },
   ])
   advice = advise(site, max_checks: 50_000)
-  expect advice.is_cut_short and advice.remedies.last_items(3) == [:shut, :leave, :leave]
+  expect advice.is_cut_short and advice.remedies.last_items(3) == [:remove, :leave, :leave]
 }

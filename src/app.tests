@@ -6,13 +6,13 @@ import ./review { Finding, Kind }
 
 fn advice_shown(state: App) -> List<(Kind, Place)> {
   state.report().findings
-    .filter(finding => finding.kind is :needs_airlock(_, _) | :beyond_airlock)
+    .filter(finding => finding.kind is :needs_airlock(_, _) | :needs_removal)
     .map(finding => (finding.kind, finding.place))
 }
 
 fn follow(edit state: App, kind: Kind, place: Place) {
   state.cursor = place
-  if kind is :beyond_airlock { state.erase() } else { state.build_airlock() }
+  if kind is :needs_removal { state.erase() } else { state.build_airlock() }
 }
 
 // Follows the advice in the order that `seed` chooses.

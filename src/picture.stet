@@ -72,7 +72,7 @@ pub fn mark(kind: Kind) -> Run {
     :chain_door(number) => (if number <= 9 { "{number}" } else { "+" }, :red)
     :chain_limit => ("#", :red)
     :needs_airlock(_, _) => ("◆", :green)
-    :beyond_airlock => ("✗", :red)
+    :needs_removal => ("✗", :red)
     :route_fault(_) => ("!", :yellow)
     :warning(_) => ("?", :magenta)
   }
@@ -245,7 +245,7 @@ fn Picture.paint_mark(edit self, kind: Kind, place: Place) {
   (columns, rows) = match kind {
     :chain_door(_) => (0, 0)
     :route_fault(_) => if is_upright { (0, -1) } else { (-1, 0) }
-    :needs_airlock(_, _) | :beyond_airlock => (1, 0)
+    :needs_airlock(_, _) | :needs_removal => (1, 0)
     :chain_limit | :warning(_) if place is :tile(_) => (2, -1)
     :chain_limit | :warning(_) => if is_upright { (1, -1) } else { (2, 0) }
   }

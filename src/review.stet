@@ -12,7 +12,7 @@ pub type Concern = dirty_air | door_count | no_way_through | weak_door
 
 pub type Kind =
   | needs_airlock(Grade, AirlockKind)
-  | beyond_airlock
+  | needs_removal
   | chain_door(number: Size)  // Its place in the chain, from 1.
   | chain_limit
   | route_fault(routes.Fault)
@@ -166,7 +166,7 @@ fn chain_findings(drawing: Plan, site: Plant, chain: [Demand]) -> List<Finding> 
 fn remedy_findings(drawing: Plan, site: Plant, remedies: [Remedy]) -> List<Finding> {
   proved require site.links.size == drawing.doors.size and remedies.size == site.links.size
   claim shows_advice(result, drawing.doors.keys(), remedies)
-  claim every finding in result { finding.kind is :needs_airlock(_, _) | :beyond_airlock }
+  claim every finding in result { finding.kind is :needs_airlock(_, _) | :needs_removal }
 
   edges = drawing.doors.keys()
   var findings = List<Finding>()
@@ -176,8 +176,8 @@ fn remedy_findings(drawing: Plan, site: Plant, remedies: [Remedy]) -> List<Findi
       :leave => continue
       :airlock(grade, lock) =>
         (Kind.needs_airlock(grade, lock), "Put a grade {grade.letter} {lock} airlock at {door}.")
-      :shut => (
-        Kind.beyond_airlock,
+      :remove => (
+        Kind.needs_removal,
         "No single airlock was found to settle {door}. Remove it, ease a rule, or try two in a row.",
       )
     }

@@ -205,7 +205,7 @@ test "a conflict has doors and advice, and following the advice settles it" (
     == before.findings.any(finding => finding.kind is :chain_door(_))
   for finding in before.findings {
     :edge(edge) = finding.place else continue
-    if finding.kind is :beyond_airlock { drawing.remove_door(edge) }
+    if finding.kind is :needs_removal { drawing.remove_door(edge) }
     if finding.kind is :needs_airlock(grade, kind) {
       // Where there's no room for it, the engineer has to redraw.
       drawing = airlock_site.build(drawing, edge, grade, kind) else return
@@ -217,7 +217,7 @@ test "a conflict has doors and advice, and following the advice settles it" (
 
 fn advice_in(report: Review) -> List<(Kind, Place)> {
   report.findings
-    .filter(finding => finding.kind is :needs_airlock(_, _) | :beyond_airlock)
+    .filter(finding => finding.kind is :needs_airlock(_, _) | :needs_removal)
     .map(finding => (finding.kind, finding.place))
 }
 
@@ -237,7 +237,7 @@ test "no redrawing changes the advice, if the doors still join the same rooms" (
   var drawing = factory(seed), dice = random.new(seed)
 
   // This starts from other advice than a fresh search would give, so that one can't pass for it.
-  var standing = Advice { remedies: List.filled(drawing.doors.size, Remedy.shut) }
+  var standing = Advice { remedies: List.filled(drawing.doors.size, Remedy.remove) }
   var report = Review.of(drawing, standing)
   advice = advice_in(report)
   for _ in 0..6 {

@@ -27,7 +27,7 @@ spec fn shows_remedy(finding: Finding, edge: Edge, remedy: Remedy) -> Bool {
   finding.place == :edge(edge) and match remedy {
     :leave => false
     :airlock(grade, kind) => finding.kind == :needs_airlock(grade, kind)
-    :shut => finding.kind is :beyond_airlock
+    :remove => finding.kind is :needs_removal
   }
 }
 
@@ -38,13 +38,13 @@ spec fn shows_advice(findings: [Finding], edges: [Edge], remedies: [Remedy]) -> 
       remedy is :leave or any finding in findings { shows_remedy(finding, edges[at], remedy) }
     })
     and every finding in findings {
-      finding.kind is not :needs_airlock(_, _) | :beyond_airlock
+      finding.kind is not :needs_airlock(_, _) | :needs_removal
         or any at, remedy in remedies { shows_remedy(finding, edges[at], remedy) }
     }
 }
 
 spec fn is_about_a_conflict(kind: Kind) -> Bool {
-  kind is :chain_door(_) | :chain_limit | :needs_airlock(_, _) | :beyond_airlock
+  kind is :chain_door(_) | :chain_limit | :needs_airlock(_, _) | :needs_removal
 }
 
 spec fn flags_skip(finding: Finding, from: Tile, to: Tile) -> Bool {
