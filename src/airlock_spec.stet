@@ -1,5 +1,18 @@
-// What it means to follow advice. This calls none of the code that it judges.
+// What it means to follow advice, and for advice to be right. Of the code, this calls only `apply`,
+// whose own claims say by `is_followed` what it does.
 part of airlocks
+
+// There's a remedy for each link, and with all of them followed, some pressures work.
+spec fn is_enough(site: Plant, remedies: [Remedy]) -> Bool {
+  remedies.size == site.links.size and can_work(apply(site, remedies))
+}
+
+// With any one remedy left out, the rest aren't enough.
+spec fn is_each_needed(site: Plant, remedies: [Remedy]) -> Bool {
+  every at, remedy in remedies {
+    remedy is :leave or not is_enough(site, remedies.with_item_at(at, :leave))
+  }
+}
 
 spec fn airlock_count(remedies: [Remedy]) -> Int {
   remedies.count(remedy => remedy is :airlock(_, _))

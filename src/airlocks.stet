@@ -66,7 +66,7 @@ pub fn apply(site: Plant, remedies: [Remedy]) -> Plant {
 }
 
 fn settles(site: Plant, remedies: [Remedy]) -> Bool {
-  claim result == can_work(apply(site, remedies))
+  claim result == is_enough(site, remedies)
 
   not pressures.has_conflict(apply(site, remedies))
 }
@@ -150,11 +150,9 @@ fn milder_than(site: Plant, at: Size, remedy: Remedy) -> List<Remedy> {
 
 // A later remedy can make an earlier one needless, so this eases each until none can be eased.
 fn ease(site: Plant, edit remedies: List<Remedy>) {
-  proved require remedies.size == site.links.size and can_work(apply(site, remedies))
-  claim remedies.size == site.links.size and can_work(apply(site, remedies))
-  claim every at, remedy in remedies {
-    if remedy is not :leave { not settles(site, remedies.with_item_at(at, :leave)) }
-  }
+  proved require is_enough(site, remedies)
+  claim is_enough(site, remedies)
+  claim is_each_needed(site, remedies)
 
   var has_eased = true
   while has_eased {
@@ -174,8 +172,8 @@ fn ease(site: Plant, edit remedies: List<Remedy>) {
 // An airlock of a grade in between asks for two drops, so two of them may be needed only for each
 // other. This drops each remedy that the other advised links can make up for.
 fn drop_needless(site: Plant, edit remedies: List<Remedy>, edit allowance: Allowance) {
-  proved require remedies.size == site.links.size and can_work(apply(site, remedies))
-  claim remedies.size == site.links.size and can_work(apply(site, remedies))
+  proved require is_enough(site, remedies)
+  claim is_enough(site, remedies)
 
   for at in 0..site.links.size {
     if remedies[at] is :leave { continue }
@@ -188,7 +186,7 @@ fn drop_needless(site: Plant, edit remedies: List<Remedy>, edit allowance: Allow
 // Settles one chain at a time. A link is removed only if no airlocks would keep it, or the
 // allowance runs out.
 fn search(site: Plant, edit allowance: Allowance) -> List<Remedy> {
-  claim result.size == site.links.size and can_work(apply(site, result))
+  claim is_enough(site, result)
 
   var remedies = List.filled(site.links.size, Remedy.leave)
   while pressures.find_conflict(apply(site, remedies)) is some(chain) {
@@ -212,7 +210,7 @@ fn search(site: Plant, edit allowance: Allowance) -> List<Remedy> {
 pub fn first_working_kind(site: Plant, remedies: [Remedy], at: Size, grade: Grade) -> AirlockKind? {
   require at < remedies.size and remedies.size == site.links.size
   claim if result is some(kind) {
-    settles(site, remedies.with_item_at(at, :airlock(grade, kind)))
+    is_enough(site, remedies.with_item_at(at, :airlock(grade, kind)))
   }
 
   as_cascade = apply(with_only(site, at), [:airlock(grade, :cascade)])
@@ -227,8 +225,8 @@ pub fn first_working_kind(site: Plant, remedies: [Remedy], at: Size, grade: Grad
 // Gives a kind to each airlock that isn't in `kept`. Later kinds only rule more out, so none of
 // them can make an earlier choice the wrong one.
 fn choose_kinds(site: Plant, edit remedies: List<Remedy>, kept: [Remedy]) {
-  proved require remedies.size == site.links.size and can_work(apply(site, remedies))
-  claim remedies.size == site.links.size and can_work(apply(site, remedies))
+  proved require is_enough(site, remedies)
+  claim is_enough(site, remedies)
 
   for at in 0..site.links.size {
     :airlock(grade, _) = remedies[at] else continue
@@ -246,10 +244,8 @@ pub fn advise(
   standing: Advice = Advice {},
   max_checks: Int = max_door_checks,
 ) -> Advice {
-  claim result.remedies.size == site.links.size and can_work(apply(site, result.remedies))
-  claim every at, remedy in result.remedies {
-    if remedy is not :leave { not settles(site, result.remedies.with_item_at(at, :leave)) }
-  }
+  claim is_enough(site, result.remedies)
+  claim is_each_needed(site, result.remedies)
 
   stands = standing.remedies.size == site.links.size and settles(site, standing.remedies)
   var allowance = Allowance(max_checks, site)

@@ -62,9 +62,7 @@ fn try_resorts(
   may_change: fn(Size) -> Bool,
 ) -> Attempt {
   proved require remedies.size == site.links.size
-  claim if result is :settled(found) {
-    found.size == site.links.size and can_work(apply(site, found))
-  }
+  claim if result is :settled(found) { is_enough(site, found) }
 
   var trial = copy remedies, tried = List.filled(remedies.size, 0), to_blame = List<Size>()
   while pressures.find_conflict(apply(site, trial)) is some(chain) {
@@ -144,9 +142,7 @@ fn try_each_way(
   edit allowance: Allowance,
 ) -> Attempt {
   proved require remedies.size == site.links.size
-  claim if result is :settled(found) {
-    found.size == site.links.size and can_work(apply(site, found))
-  }
+  claim if result is :settled(found) { is_enough(site, found) }
 
   attempt = try_resorts(
     site,
@@ -188,9 +184,7 @@ fn rearranged(
   may_change: fn(Size) -> Bool,
 ) -> List<Remedy>? {
   proved require remedies.size == site.links.size
-  claim if result is some(found) {
-    found.size == site.links.size and can_work(apply(site, found))
-  }
+  claim if result is some(found) { is_enough(site, found) }
 
   allowance.checks = max(allowance.checks, allowance.share)
   is_open = List.filled_by(remedies.size, at => may_change(at))
