@@ -5,6 +5,7 @@
 // kind only adds to the rules, so the search uses plain airlocks, and they get their kinds last.
 part airlock_spec, rearranging
 
+import ./allowance { Allowance, max_door_checks }
 import ./plant { AirlockKind, Grade, Link, Pascals, Plant, Space, outside }
 import ./pressures { Demand, can_work }
 
@@ -13,9 +14,6 @@ pub type Remedy = leave | airlock(Grade, AirlockKind) | remove
 
 // A remedy for each link. If the search for it was cut short, there may be better advice.
 pub data Advice { remedies: List<Remedy> = [], is_cut_short: Bool = false }
-
-// About a second's work. README.md gives this limit.
-const max_door_checks = 2_000_000
 
 // Returns the grades that an airlock between two rooms may have, best first. A grade in between
 // also mends a route's skip, and otherwise an airlock is usually as clean as its cleaner side.
@@ -248,7 +246,7 @@ pub fn advise(
   claim is_each_needed(site, result.remedies)
 
   stands = standing.remedies.size == site.links.size and settles(site, standing.remedies)
-  var allowance = Allowance(max_checks, site)
+  var allowance = Allowance(max_checks, site.links.size)
   var remedies = if stands { copy standing.remedies } else { search(site, edit allowance) }
 
   // Going on with a search that was cut short could make a waste of the airlocks built since.

@@ -4,18 +4,8 @@
 // remedy does, except for some high ones, and each later resort trades low pressures for higher
 // ones. So once every link of a conflict has a resort, only the one at its top can help by moving
 // on to the next, and none ever has to go back. Airlocks' kinds break that order, so
-// `try_each_way` deals with them. Its ways can double with each door, so it has a limit.
+// `try_each_way` deals with them. Its ways can double with each door, so an Allowance limits it.
 part of airlocks
-
-// How many more doors may be checked. Each trial of a plant checks all of its doors. This isn't a
-// time, so that a plan gets the same advice on any machine, and after an undo.
-data Allowance { checks: Int, share: Int, has_run_out: Bool = false }
-
-// A quarter as many checks again are shared among the doors, so that a hard part of a plan can't
-// leave an easy part with none.
-fn Allowance.new(checks: Int, site: Plant) -> Allowance {
-  Allowance { checks, share: checks / 4 / max(site.links.size, 1) }
-}
 
 // An airlock of the cleaner grade has to be above the dirtier room, which may leave it no headroom.
 // Beside a room that's fixed beyond the range, there may be none for any airlock.
@@ -66,7 +56,7 @@ fn try_resorts(
 
   var trial = copy remedies, tried = List.filled(remedies.size, 0), to_blame = List<Size>()
   while pressures.find_conflict(apply(site, trial)) is some(chain) {
-    allowance.checks -= site.links.size
+    allowance.count_failed_trial()
     links = original_links(trial, chain)
     at = links.filter(at => may_change(at) and tried[at] == 0).first() else {
       to_blame.extend(links.filter(at => could_ease(site, trial, chain, at)))
@@ -161,11 +151,7 @@ fn try_each_way(
   var still_open = copy is_open, to_blame = Set<Size>()
   still_open[at] = false
   for remedy in choices_at(site, at, remedies[at]) {
-    if allowance.checks <= 0 {
-      allowance.has_run_out = true
-      break
-    }
-
+    if not allowance.grant_another_way() { break }
     outcome = try_each_way(site, changed(remedies, at, remedy), still_open, edit allowance)
     :stuck(links) = outcome else return outcome
     to_blame.extend(links)
@@ -186,7 +172,7 @@ fn rearranged(
   proved require remedies.size == site.links.size
   claim if result is some(found) { is_enough(site, found) }
 
-  allowance.checks = max(allowance.checks, allowance.share)
+  allowance.start_on_a_door()
   is_open = List.filled_by(remedies.size, at => may_change(at))
   if try_each_way(site, remedies, is_open, edit allowance) is :settled(found) {
     found
