@@ -3,6 +3,11 @@
 // An airlock is an ordinary room that isn't dusty, and follows the ordinary rules. It helps because
 // it can be above both its neighbors, below both, or share a large drop between its two doors. A
 // kind only adds to the rules, so the search uses plain airlocks, and they get their kinds last.
+//
+// `advise`, at the end, takes these steps:
+// 1. `search` adds remedies until they're enough, unless the advice that stands already is.
+// 2. `drop_needless` drops each remedy that changing the others can make up for.
+// 3. `choose_kinds` gives the airlocks their kinds, and `ease` makes sure that each is needed.
 part airlock_spec, rearranging
 
 import ./allowance { Allowance, max_door_checks }

@@ -1,10 +1,11 @@
 // Looks for other airlocks that would do, before the engineer is told that a remedy is needed.
 //
-// There's no need to try every set of them. A link's first resort allows all the pressures that any
-// remedy does, except for some high ones, and each later resort trades low pressures for higher
-// ones. So once every link of a conflict has a resort, only the one at its top can help by moving
-// on to the next, and none ever has to go back. Airlocks' kinds break that order, so
-// `try_each_way` deals with them. Its ways can double with each door, so an Allowance limits it.
+// There's no need to try every set of them. Each link has a few remedies to try in order, called
+// its resorts. A link's first resort allows all the pressures that any remedy does, except for some
+// high ones, and each later resort trades low pressures for higher ones. So once every link of a
+// conflict has a resort, only the one at its top can help by moving on to the next, and none ever
+// has to go back. Airlocks' kinds break that order, so `try_each_way` deals with them. Its ways can
+// double with each door, so an Allowance limits it.
 part of airlocks
 
 // An airlock of the cleaner grade has to be above the dirtier room, which may leave it no headroom.
@@ -123,8 +124,27 @@ fn choices_at(site: Plant, at: Size, remedy: Remedy) -> List<Remedy> {
     .map(((resort, _)) => resort)
 }
 
+// Returns the links that need each of their choices tried, after an attempt with the resorts.
+fn links_in_the_way(
+  site: Plant,
+  remedies: [Remedy],
+  is_open: [Bool],
+  attempt: Attempt,
+) -> List<Size> {
+  match attempt {
+    // The resorts weren't tried beside a drawn airlock's kind.
+    :stuck(links) => links.filter(at => is_open[at] and is_beside_a_kind(site, site.links[at]))
+
+    // Advice that stands has to keep its kinds, but a resort's airlock is always plain. So settling
+    // the plant doesn't count if it took the kind from an advised airlock.
+    :settled(found) => List
+      .filled_by(found.size, at => Size(at))
+      .filter(at => has_kind(remedies[at]) and found[at] is :airlock(_, :plain))
+  }
+}
+
 // Settles the links where a kind breaks the order of the resorts, by trying each choice in turn,
-// but only for as long as the link is in the way.
+// but only for as long as the link is in the way. `is_open` says which links may still change.
 fn try_each_way(
   site: Plant,
   remedies: [Remedy],
@@ -140,14 +160,7 @@ fn try_each_way(
     edit allowance,
     at => is_open[at] and not is_beside_a_kind(site, site.links[at]),
   )
-  in_the_way = match attempt {
-    :stuck(links) => links.filter(at => is_open[at] and is_beside_a_kind(site, site.links[at]))
-    :settled(found) => List
-      .filled_by(found.size, at => Size(at))
-      .filter(at => has_kind(remedies[at]) and found[at] is :airlock(_, :plain))
-  }
-
-  at = in_the_way.last() else return attempt
+  at = links_in_the_way(site, remedies, is_open, attempt).last() else return attempt
   var still_open = copy is_open, to_blame = Set<Size>()
   still_open[at] = false
   for remedy in choices_at(site, at, remedies[at]) {
