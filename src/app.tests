@@ -2,17 +2,17 @@ import random
 import ./desk { Desk }
 import ./factories { factory, with_airlocks }
 import ./plans { airlock, below, right_of, room, row_of, suite_of }
-import ./review { Finding, Kind }
+import ./review { Finding, Topic }
 
-fn advice_shown(state: App) -> List<(Kind, Place)> {
+fn advice_shown(state: App) -> List<(Topic, Place)> {
   state.report().findings
-    .filter(finding => finding.kind is :needs_airlock(_, _) | :needs_removal)
-    .map(finding => (finding.kind, finding.place))
+    .filter(finding => finding.topic is :needs_airlock(_, _) | :needs_removal)
+    .map(finding => (finding.topic, finding.place))
 }
 
-fn follow(edit state: App, kind: Kind, place: Place) {
+fn follow(edit state: App, topic: Topic, place: Place) {
   state.cursor = place
-  if kind is :needs_removal { state.erase() } else { state.build_airlock() }
+  if topic is :needs_removal { state.erase() } else { state.build_airlock() }
 }
 
 // Follows the advice in the order that `seed` chooses.
@@ -21,8 +21,8 @@ fn expect_advice_to_hold(take drawing: Plan, seed: u64) {
   var left = advice_shown(state)
   while not left.is_empty() {
     expect state.report().verdict is :impossible(_)
-    (kind, place) = left.remove(dice.below(left.size))
-    follow(edit state, kind, place)
+    (topic, place) = left.remove(dice.below(left.size))
+    follow(edit state, topic, place)
     expect advice_shown(state) == left
   }
 
@@ -67,8 +67,8 @@ fn between_fixed_rooms() -> Plan {
 test "an airlock doesn't turn the advice for another door into removing it" {
   var state = App(between_fixed_rooms())
   shown = advice_shown(state)
-  expect shown.size == 4 and shown.all(((kind, _)) => kind is :needs_airlock(_, _))
-  for (kind, place) in shown[2..] { follow(edit state, kind, place) }
+  expect shown.size == 4 and shown.all(((topic, _)) => topic is :needs_airlock(_, _))
+  for (topic, place) in shown[2..] { follow(edit state, topic, place) }
   expect advice_shown(state) == shown[..2]
 
   // Nor does making space for the next one, or an undo.
@@ -91,7 +91,7 @@ test "erasing a room that has no door doesn't change the advice" {
   drawing.add_room(Room { name: "Shed", grade: :d }, [Tile(9, 9)])
   var state = App(drawing)
   shown = advice_shown(state)
-  for (kind, place) in shown[2..] { follow(edit state, kind, place) }
+  for (topic, place) in shown[2..] { follow(edit state, topic, place) }
   state.cursor = :tile(Tile(9, 9))
   state.erase()
   expect advice_shown(state) == shown[..2]
@@ -101,8 +101,8 @@ test "advice that a fresh search would change outlasts erasing a room, an undo a
   var drawing = factory(181)
   drawing.add_room(Room { name: "Shed", grade: :d }, [Tile(20, 20)])
   var state = App(drawing)
-  [first, (kind, place)] = advice_shown(state) else panic("this factory has two pieces of advice")
-  follow(edit state, kind, place)
+  [first, (topic, place)] = advice_shown(state) else panic("this factory has two pieces of advice")
+  follow(edit state, topic, place)
   expect advice_shown(App(state.drawing())) != [first]
 
   state.cursor = :tile(Tile(20, 20))
@@ -304,14 +304,14 @@ test "renaming an airlock halfway through the advice leaves the rest of it" {
     state.build_airlock()
   }
 
-  left: List<(Kind, Place)> = [
+  left: List<(Topic, Place)> = [
     (:needs_airlock(:b, :sink), :edge(below(1, 2))),
     (:needs_airlock(:d, :bubble), :edge(below(4, 5))),
   ]
   expect advice_shown(state) == left
   rename(edit state, 3, "Gowning")
   expect state.drawing().rooms[3].name == "Gowning" and advice_shown(state) == left
-  for (kind, place) in left { follow(edit state, kind, place) }
+  for (topic, place) in left { follow(edit state, topic, place) }
   expect state.report().verdict is :assigned(_)
 }
 
@@ -319,7 +319,7 @@ test "undo and redo bring back the advice that each drawing had" {
   var user = Desk(filling_suite())
   for edge in [right_of(5, 4), below(1, 5)] { _ = user.press_at(:edge(edge), "a") }
   _ = user.press_at(:tile(Tile(1, 4)), "nGowning\r")
-  all: List<(Kind, Place)> = [
+  all: List<(Topic, Place)> = [
     (:needs_airlock(:b, :sink), :edge(below(1, 2))),
     (:needs_airlock(:b, :cascade), :edge(below(1, 5))),
     (:needs_airlock(:d, :bubble), :edge(right_of(5, 4))),
@@ -335,16 +335,16 @@ test "undo and redo bring back the advice that each drawing had" {
 }
 
 // Returns the pressures, the chain, the advice and the flags, without their words.
-fn without_names(report: Review) -> (review.Verdict, List<(Kind, Place)>) {
-  (report.verdict, report.findings.map(finding => (finding.kind, finding.place)))
+fn without_names(report: Review) -> (review.Verdict, List<(Topic, Place)>) {
+  (report.verdict, report.findings.map(finding => (finding.topic, finding.place)))
 }
 
 // Mostly follows the advice, and otherwise redraws or regrades.
 fn take_a_step(edit state: App, seed: u64) {
   var dice = random.new(seed)
   advice = advice_shown(state)
-  if dice.below(3) > 0 and dice.choice(advice) is some((kind, place)) {
-    return follow(edit state, kind, place)
+  if dice.below(3) > 0 and dice.choice(advice) is some((topic, place)) {
+    return follow(edit state, topic, place)
   }
 
   corner = Tile(dice.below(10), dice.below(10))

@@ -3,7 +3,7 @@ import extra/tui { Color, Frame, Run, Style }
 import ./grid { Edge, Place, Side, Tile }
 import ./plan { Plan, Route }
 import ./plant { AirlockKind, Grade, Opening, outside }
-import ./review { Kind, Review }
+import ./review { Topic, Review }
 import ./routes
 
 // A tile's first column and row are its left and top edges.
@@ -67,8 +67,8 @@ table door_symbol(opening: Opening, side: Side, sign: Int) -> Str {
 }
 
 // Returns the mark for a finding, which is the same on the drawing and in the list beside it.
-pub fn mark(kind: Kind) -> Run {
-  (text, color): (Text, Color) = match kind {
+pub fn mark(topic: Topic) -> Run {
+  (text, color): (Text, Color) = match topic {
     :chain_door(number) => (if number <= 9 { "{number}" } else { "+" }, :red)
     :chain_limit => ("#", :red)
     :needs_airlock(_, _) => ("◆", :green)
@@ -101,7 +101,7 @@ pub fn Picture.new(
   }
 
   // Where two marks fall on one cell, the earlier finding matters more.
-  for finding in reverse report.findings { picture.paint_mark(finding.kind, finding.place) }
+  for finding in reverse report.findings { picture.paint_mark(finding.topic, finding.place) }
 
   // A route that's still being traced isn't in the review yet.
   if route is some(shown) {
@@ -240,9 +240,9 @@ pub fn signed(pascals: Int) -> Text {
 
 // A route's flag, an airlock and a place in the chain each have their own cell at a door, so none
 // of them hides another.
-fn Picture.paint_mark(edit self, kind: Kind, place: Place) {
+fn Picture.paint_mark(edit self, topic: Topic, place: Place) {
   is_upright = place is :edge(Edge { side: :right, .. })
-  (columns, rows) = match kind {
+  (columns, rows) = match topic {
     :chain_door(_) => (0, 0)
     :route_fault(_) => if is_upright { (0, -1) } else { (-1, 0) }
     :needs_airlock(_, _) | :needs_removal => (1, 0)
@@ -250,7 +250,7 @@ fn Picture.paint_mark(edit self, kind: Kind, place: Place) {
     :chain_limit | :warning(_) => if is_upright { (1, -1) } else { (2, 0) }
   }
 
-  run = mark(kind)
+  run = mark(topic)
   @put(center_of(place).moved(columns, rows), run.text, run.style)
 }
 

@@ -239,7 +239,7 @@ test "the numbered doors conflict by themselves, and the marked advice ends it" 
   report = Review.of(drawing)
   expect (Review.of(numbered).verdict is :impossible(_)) == (report.verdict is :impossible(_))
   expect Review.of(advised).verdict is :assigned(_)
-  expect screen.count("#") == report.findings.count(finding => finding.kind is :chain_limit)
+  expect screen.count("#") == report.findings.count(finding => finding.topic is :chain_limit)
   for edge, _ in drawing.doors {
     expect (screen.at_door(edge)[2] == '◆') == (report.advised_airlock(edge) is not none)
   }

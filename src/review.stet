@@ -10,7 +10,8 @@ import ./routes
 
 pub type Concern = dirty_air | door_count | no_way_through | weak_door
 
-pub type Kind =
+// What a finding is about.
+pub type Topic =
   | needs_airlock(Grade, AirlockKind)
   | needs_removal
   | chain_door(number: Size)  // Its place in the chain, from 1.
@@ -18,7 +19,7 @@ pub type Kind =
   | route_fault(routes.Fault)
   | warning(Concern)
 
-pub data Finding { kind: Kind, place: Place, text: Text }
+pub data Finding { topic: Topic, place: Place, text: Text }
 
 // `shortfall` is how many pascals the demands of the chain are from fitting.
 pub type Verdict = assigned(List<Int>) | impossible(shortfall: Int)
@@ -36,7 +37,7 @@ pub fn Review.of(drawing: Plan, standing: Advice = Advice {}) -> Review {
   claim if result.verdict is :impossible(_) {
     highlights_a_conflict(result.findings, drawing, drawing.plant())
   } else {
-    every finding in result.findings { not is_about_a_conflict(finding.kind) }
+    every finding in result.findings { not is_about_a_conflict(finding.topic) }
   }
 
   claim if result.verdict is :impossible(_) {
@@ -57,7 +58,7 @@ pub fn Review.of(drawing: Plan, standing: Advice = Advice {}) -> Review {
   site = drawing.plant()
   others = route_findings(drawing)
     + dirt_warnings(drawing, site)
-    + airlock_warnings(drawing, site)
+    + door_count_warnings(drawing, site)
     + cascade_warnings(drawing, site)
   match pressures.assign(site) {
     :assigned(levels) => Review {
@@ -89,12 +90,12 @@ pub fn Review.advised_airlock(self, edge: Edge) -> (Grade, AirlockKind)? {
     any finding in @findings { shows_remedy(finding, edge, :airlock(grade, kind)) }
   } else {
     every finding in @findings {
-      finding.kind is not :needs_airlock(_, _) or finding.place != :edge(edge)
+      finding.topic is not :needs_airlock(_, _) or finding.place != :edge(edge)
     }
   }
 
   for finding in @findings {
-    if finding.kind is :needs_airlock(grade, kind) and finding.place == :edge(edge) {
+    if finding.topic is :needs_airlock(grade, kind) and finding.place == :edge(edge) {
       return (grade, kind)
     }
   }
@@ -140,7 +141,7 @@ fn chain_findings(drawing: Plan, site: Plant, chain: [Demand]) -> List<Finding> 
     any finding in result { highlights(finding, drawing, demand) }
   }
 
-  claim every finding in result { finding.kind is :chain_door(_) | :chain_limit }
+  claim every finding in result { finding.topic is :chain_door(_) | :chain_limit }
 
   last = chain.find_min_by(demand => pressures.gap_of(site, demand).size)
     else panic("a conflict has a demand")
@@ -152,10 +153,10 @@ fn chain_findings(drawing: Plan, site: Plant, chain: [Demand]) -> List<Finding> 
     match demand {
       :drop(link, _) => {
         position = links.find(link) else panic("the links come from this chain")
-        Finding { kind: :chain_door(position + 1), place: :edge(edges[link]), text }
+        Finding { topic: :chain_door(position + 1), place: :edge(edges[link]), text }
       }
       :at_least(room) | :at_most(room) => Finding {
-        kind: :chain_limit,
+        topic: :chain_limit,
         place: place_of_room(drawing, room),
         text,
       }
@@ -166,23 +167,23 @@ fn chain_findings(drawing: Plan, site: Plant, chain: [Demand]) -> List<Finding> 
 fn remedy_findings(drawing: Plan, site: Plant, remedies: [Remedy]) -> List<Finding> {
   proved require site.links.size == drawing.doors.size and remedies.size == site.links.size
   claim shows_advice(result, drawing.doors.keys(), remedies)
-  claim every finding in result { finding.kind is :needs_airlock(_, _) | :needs_removal }
+  claim every finding in result { finding.topic is :needs_airlock(_, _) | :needs_removal }
 
   edges = drawing.doors.keys()
   var findings = List<Finding>()
   for at, remedy in remedies {
     door = drawing.door_name(site.links[at])
-    (kind, text) = match remedy {
+    (topic, text) = match remedy {
       :leave => continue
-      :airlock(grade, lock) =>
-        (Kind.needs_airlock(grade, lock), "Put a grade {grade.letter} {lock} airlock at {door}.")
+      :airlock(grade, kind) =>
+        (Topic.needs_airlock(grade, kind), "Put a grade {grade.letter} {kind} airlock at {door}.")
       :remove => (
-        Kind.needs_removal,
+        Topic.needs_removal,
         "No single airlock was found to settle {door}. Remove it, ease a rule, or try two in a row.",
       )
     }
 
-    findings.push(Finding { kind, place: :edge(edges[at]), text })
+    findings.push(Finding { topic, place: :edge(edges[at]), text })
   }
 
   findings
@@ -191,7 +192,7 @@ fn remedy_findings(drawing: Plan, site: Plant, remedies: [Remedy]) -> List<Findi
 fn route_findings(drawing: Plan) -> List<Finding> {
   claim every route in drawing.routes { flags_skips_of(result, drawing, route) }
   claim every finding in result {
-    finding.kind is :route_fault(_) and is_no_false_skip(finding, drawing)
+    finding.topic is :route_fault(_) and is_no_false_skip(finding, drawing)
   }
 
   var findings = List<Finding>()
@@ -207,7 +208,7 @@ fn route_findings(drawing: Plan) -> List<Finding> {
       }
 
       text = "{drawing.route_name(at)} {fault}."
-      findings.push(Finding { kind: :route_fault(flag.fault), place: :edge(flag.edge()), text })
+      findings.push(Finding { topic: :route_fault(flag.fault), place: :edge(flag.edge()), text })
     }
   }
 
@@ -216,7 +217,7 @@ fn route_findings(drawing: Plan) -> List<Finding> {
 
 // The exception for dusty rooms lets dirt in, so the engineer is told wherever it's used.
 fn dirt_warnings(drawing: Plan, site: Plant) -> List<Finding> {
-  claim every finding in result { finding.kind is :warning(_) }
+  claim every finding in result { finding.topic is :warning(_) }
 
   if not site.rules.dusty_may_draw_dirt { return [] }
   edges = drawing.doors.keys()
@@ -226,7 +227,7 @@ fn dirt_warnings(drawing: Plan, site: Plant) -> List<Finding> {
       (source, target) = (drawing.rooms[from], drawing.rooms[to])
       if target.purpose is :dusty and target.grade.cleanliness > source.grade.cleanliness {
         text = "To hold its powder in, {target.name} draws dirtier air from {source.name}."
-        findings.push(Finding { kind: :warning(:dirty_air), place: :edge(edges[at]), text })
+        findings.push(Finding { topic: :warning(:dirty_air), place: :edge(edges[at]), text })
       }
     }
   }
@@ -234,8 +235,8 @@ fn dirt_warnings(drawing: Plan, site: Plant) -> List<Finding> {
   findings
 }
 
-fn airlock_warnings(drawing: Plan, site: Plant) -> List<Finding> {
-  claim every finding in result { finding.kind is :warning(_) }
+fn door_count_warnings(drawing: Plan, site: Plant) -> List<Finding> {
+  claim every finding in result { finding.topic is :warning(_) }
 
   var findings = List<Finding>()
   for at, room in drawing.rooms {
@@ -243,7 +244,7 @@ fn airlock_warnings(drawing: Plan, site: Plant) -> List<Finding> {
     count = site.links.count(link => link.first == at or link.second == at)
     if count == 2 { continue }
     text = "An airlock has two doors, but {room.name} has {count}."
-    findings.push(Finding { kind: :warning(:door_count), place: place_of_room(drawing, at), text })
+    findings.push(Finding { topic: :warning(:door_count), place: place_of_room(drawing, at), text })
   }
 
   findings
@@ -255,7 +256,7 @@ fn cascade_warnings(drawing: Plan, site: Plant) -> List<Finding> {
     if pressures.works(site, levels) { warns_of_cascades(result, drawing, site, levels) }
   }
 
-  claim every finding in result { finding.kind is :warning(_) }
+  claim every finding in result { finding.topic is :warning(_) }
 
   var findings = List<Finding>()
   for at, room in drawing.rooms {
@@ -263,7 +264,7 @@ fn cascade_warnings(drawing: Plan, site: Plant) -> List<Finding> {
     text =
       "The rules don't send air through {room.name}, a cascade. Set a flow, or choose another kind."
     findings.push(Finding {
-      kind: :warning(:no_way_through),
+      topic: :warning(:no_way_through),
       place: place_of_room(drawing, at),
       text,
     })
@@ -275,7 +276,7 @@ fn cascade_warnings(drawing: Plan, site: Plant) -> List<Finding> {
 fn weak_door_warnings(drawing: Plan, site: Plant, levels: [Int]) -> List<Finding> {
   proved require identical(site, drawing.plant()) and levels.size == drawing.rooms.size
   claim warns_of_weak_doors(result, drawing, levels)
-  claim every finding in result { finding.kind is :warning(_) }
+  claim every finding in result { finding.topic is :warning(_) }
 
   edges = drawing.doors.keys()
   least = site.rules.airlock_drop
@@ -288,7 +289,7 @@ fn weak_door_warnings(drawing: Plan, site: Plant, levels: [Int]) -> List<Finding
     drop = (levels[link.first] - levels[link.second]).abs()
     if drop >= least { continue }
     text = "An airlock needs {least} Pa at each door, but {drawing.door_name(link)} has {drop}."
-    findings.push(Finding { kind: :warning(:weak_door), place: :edge(edges[at]), text })
+    findings.push(Finding { topic: :warning(:weak_door), place: :edge(edges[at]), text })
   }
 
   findings

@@ -100,19 +100,19 @@ test "dirty air in a dusty room and an airlock with one door get warnings" {
   ]
 }
 
-// Returns the rooms' pressures, and the kind and place of each flag.
-fn summary(drawing: Plan) -> (List<Int>, List<(Kind, Place)>) {
+// Returns the rooms' pressures, and the topic and place of each flag.
+fn summary(drawing: Plan) -> (List<Int>, List<(Topic, Place)>) {
   report = Review.of(drawing)
   :assigned(levels) = report.verdict else panic("no pressures work")
-  (copy levels[1..], report.findings.map(finding => (finding.kind, finding.place)))
+  (copy levels[1..], report.findings.map(finding => (finding.topic, finding.place)))
 }
 
 // These number the rooms of a suite from 1.
-fn weak_door_after(at: Int) -> (Kind, Place) {
+fn weak_door_after(at: Int) -> (Topic, Place) {
   (:warning(:weak_door), :edge(right_of(3 * at - 1, 1)))
 }
 
-fn no_way_through(at: Int) -> (Kind, Place) {
+fn no_way_through(at: Int) -> (Topic, Place) {
   (:warning(:no_way_through), :tile(Tile(3 * at - 3, 0)))
 }
 
@@ -154,14 +154,14 @@ test "two cascades in a row need a flow between them, or a bubble in place of on
 test "air that has to go both ways at one door doesn't pass through a cascade" {
   var drawing = suite_of([room("Lobby", :unclassified), airlock("Lock", :d, :cascade)])
   drawing.put_door(right_of(2, 1), Door { flow: :forward })
-  expect Review.of(drawing).findings.any(finding => finding.kind is :warning(:no_way_through))
+  expect Review.of(drawing).findings.any(finding => finding.topic is :warning(:no_way_through))
 }
 
 test "each airlock holds its air as its kind says, or has a warning" (seed: u64) {
   drawing = with_airlocks(factory(seed), seed)
   report = Review.of(drawing)
   :assigned(levels) = report.verdict else {
-    expect not report.findings.any(finding => finding.kind is :warning(:weak_door))
+    expect not report.findings.any(finding => finding.topic is :warning(:weak_door))
     return
   }
 
@@ -174,7 +174,7 @@ test "each airlock holds its air as its kind says, or has a warning" (seed: u64)
     outflows[far].push(-drop)
     is_weak = drop.abs() < least and [near, far].any(at => drawing.rooms[at].purpose is :airlock)
     expect Int(is_weak) == report.findings.count(
-      each => each.kind is :warning(:weak_door) and each.place == :edge(edge)
+      each => each.topic is :warning(:weak_door) and each.place == :edge(edge)
     )
   }
 
@@ -182,7 +182,7 @@ test "each airlock holds its air as its kind says, or has a warning" (seed: u64)
     blowing = outflows[at].count(drop => drop >= least)
     drawing_in = outflows[at].count(drop => -drop >= least)
     is_warned = report.findings.any(
-      each => each.kind is :warning(:no_way_through)
+      each => each.topic is :warning(:no_way_through)
         and drawing.room_at(each.place.near_tile()) == at
     )
     expect match lock.kind {
@@ -202,11 +202,11 @@ test "a conflict has doors and advice, and following the advice settles it" (
   drawing.rules.dusty_may_draw_dirt = is_lenient
   before = Review.of(drawing)
   expect (before.verdict is :impossible(_))
-    == before.findings.any(finding => finding.kind is :chain_door(_))
+    == before.findings.any(finding => finding.topic is :chain_door(_))
   for finding in before.findings {
     :edge(edge) = finding.place else continue
-    if finding.kind is :needs_removal { drawing.remove_door(edge) }
-    if finding.kind is :needs_airlock(grade, kind) {
+    if finding.topic is :needs_removal { drawing.remove_door(edge) }
+    if finding.topic is :needs_airlock(grade, kind) {
       // Where there's no room for it, the engineer has to redraw.
       drawing = airlock_site.build(drawing, edge, grade, kind) else return
     }
@@ -215,10 +215,10 @@ test "a conflict has doors and advice, and following the advice settles it" (
   expect Review.of(drawing).verdict is :assigned(_)
 }
 
-fn advice_in(report: Review) -> List<(Kind, Place)> {
+fn advice_in(report: Review) -> List<(Topic, Place)> {
   report.findings
-    .filter(finding => finding.kind is :needs_airlock(_, _) | :needs_removal)
-    .map(finding => (finding.kind, finding.place))
+    .filter(finding => finding.topic is :needs_airlock(_, _) | :needs_removal)
+    .map(finding => (finding.topic, finding.place))
 }
 
 // Erases or draws over some of a corner of a factory's room. Its doors stay joined, but rooms come

@@ -3,10 +3,10 @@ part of review
 
 spec fn highlights(finding: Finding, drawing: Plan, demand: Demand) -> Bool {
   match demand {
-    :drop(link, _) => finding.kind is :chain_door(_)
+    :drop(link, _) => finding.topic is :chain_door(_)
       and finding.place is :edge(edge)
       and drawing.doors.keys().get(link) == edge
-    :at_least(room) | :at_most(room) => finding.kind is :chain_limit
+    :at_least(room) | :at_most(room) => finding.topic is :chain_limit
       and finding.place is :tile(tile)
       and drawing.floor.get(tile) == room
   }
@@ -26,8 +26,8 @@ spec fn highlights_a_conflict(findings: [Finding], drawing: Plan, site: Plant) -
 spec fn shows_remedy(finding: Finding, edge: Edge, remedy: Remedy) -> Bool {
   finding.place == :edge(edge) and match remedy {
     :leave => false
-    :airlock(grade, kind) => finding.kind == :needs_airlock(grade, kind)
-    :remove => finding.kind is :needs_removal
+    :airlock(grade, kind) => finding.topic == :needs_airlock(grade, kind)
+    :remove => finding.topic is :needs_removal
   }
 }
 
@@ -38,17 +38,17 @@ spec fn shows_advice(findings: [Finding], edges: [Edge], remedies: [Remedy]) -> 
       remedy is :leave or any finding in findings { shows_remedy(finding, edges[at], remedy) }
     })
     and every finding in findings {
-      finding.kind is not :needs_airlock(_, _) | :needs_removal
+      finding.topic is not :needs_airlock(_, _) | :needs_removal
         or any at, remedy in remedies { shows_remedy(finding, edges[at], remedy) }
     }
 }
 
-spec fn is_about_a_conflict(kind: Kind) -> Bool {
-  kind is :chain_door(_) | :chain_limit | :needs_airlock(_, _) | :needs_removal
+spec fn is_about_a_conflict(topic: Topic) -> Bool {
+  topic is :chain_door(_) | :chain_limit | :needs_airlock(_, _) | :needs_removal
 }
 
 spec fn flags_skip(finding: Finding, from: Tile, to: Tile) -> Bool {
-  finding.kind is :route_fault(:skips_grade)
+  finding.topic is :route_fault(:skips_grade)
     and finding.place is :edge(edge)
     and edge.separates(from, to)
 }
@@ -63,7 +63,7 @@ spec fn flags_skips_of(findings: [Finding], drawing: Plan, route: Route) -> Bool
 
 // A flag for a skip is at a door where some route does skip a grade.
 spec fn is_no_false_skip(finding: Finding, drawing: Plan) -> Bool {
-  finding.kind is not :route_fault(:skips_grade) or any route in drawing.routes {
+  finding.topic is not :route_fault(:skips_grade) or any route in drawing.routes {
     any at in 1..route.path.size {
       (from, to) = (route.path[at - 1], route.path[at])
       routes.is_skip(drawing, from, to) and flags_skip(finding, from, to)
@@ -78,13 +78,13 @@ spec fn warns_of_weak_doors(findings: [Finding], drawing: Plan, levels: [Int]) -
     (drawing.rooms[near].purpose is not :airlock and drawing.rooms[far].purpose is not :airlock)
       or (levels[near] - levels[far]).abs() >= drawing.rules.airlock_drop
       or any finding in findings {
-        finding.kind is :warning(:weak_door) and finding.place == :edge(edge)
+        finding.topic is :warning(:weak_door) and finding.place == :edge(edge)
       }
   }
 }
 
 spec fn warns_of_cascade(finding: Finding, drawing: Plan, room: Size) -> Bool {
-  finding.kind is :warning(:no_way_through)
+  finding.topic is :warning(:no_way_through)
     and finding.place is :tile(tile)
     and drawing.floor.get(tile) == room
 }

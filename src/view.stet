@@ -66,7 +66,7 @@ fn findings(state: App, width: Size) {
       takes_focus: false,
       at => ui.row(gap: 1, () => {
         finding = report.findings[at]
-        ui.styled_text([picture.mark(finding.kind)], width: :fixed(1))
+        ui.styled_text([picture.mark(finding.topic)], width: :fixed(1))
         ui.text(finding.text, style: Style { reverse: state.finding == at }, width: :fill)
       }),
     )
