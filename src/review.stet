@@ -1,9 +1,10 @@
 // Everything that the program has to say about a plan: its pressures, and what's wrong with it.
-part review_spec
+// This file gives the verdict, and gathers the findings from the other parts.
+part review_spec, conflict_findings, route_findings, warnings
 
 import ./airlocks { Advice, Remedy }
 import ./grid { Edge, Place, Tile }
-import ./plan { Plan, Room, Route }
+import ./plan { Plan, Route }
 import ./plant { AirlockKind, Flow, Grade, Plant }
 import ./pressures { Demand }
 import ./routes
@@ -104,193 +105,3 @@ pub fn Review.advised_airlock(self, edge: Edge) -> (Grade, AirlockKind)? {
 }
 
 fn place_of_room(drawing: Plan, room: Size) -> Place { :tile(drawing.tiles_by_room()[room][0]) }
-
-fn explain(drawing: Plan, site: Plant, demand: Demand) -> Text {
-  gap = pressures.gap_of(site, demand)
-  (high, low) = (drawing.rooms[gap.high], drawing.rooms[gap.low])
-  match demand {
-    :drop(at, flow) => {
-      link = site.links[at]
-      must = "{high.name} must be {gap.size} Pa above {low.name}"
-      kinds = [gap.high, gap.low]
-        .filter(
-          end => gap.size == site.rules.airlock_drop and pressures.kind_asks(site, link, flow, end)
-        )
-        .map(end => "{drawing.rooms[end].name} is a {drawing.rooms[end].kind}")
-        .join(" and ")
-      tie: Text = if kinds.is_empty() { "" } else { ", and because {kinds}" }
-      match pressures.least_drop(site, link, flow).1 {
-        :keep_dirt_out => "{must} to keep dirt out{tie}."
-        :hold_powder_in => "{must} to hold its powder in{tie}."
-        :set_by_hand => "{must} for the flow you set{tie}."
-        :airlock_kind => "{must} because {kinds}."
-        :still_opens => "{low.name} can be only {-gap.size} Pa above {high.name}, or the {link.opening} won't open."
-      }
-    }
-    :at_least(_) if high.fixed is some(fixed) => "{high.name} is fixed at {fixed} Pa."
-    :at_most(_) if low.fixed is some(fixed) => "{low.name} is fixed at {fixed} Pa."
-    :at_least(_) => "{high.name} can't go below {gap.size} Pa."
-    :at_most(_) => "{low.name} can't go above {-gap.size} Pa."
-  }
-}
-
-// A chain is a loop, so it can start anywhere. It reads best if it ends with the limit that the
-// drops run into.
-fn chain_findings(drawing: Plan, site: Plant, chain: [Demand]) -> List<Finding> {
-  claim every demand in chain {
-    any finding in result { highlights(finding, drawing, demand) }
-  }
-
-  claim every finding in result { finding.topic is :chain_door(_) | :chain_limit }
-
-  last = chain.find_min_by(demand => pressures.gap_of(site, demand).size)
-    else panic("a conflict has a demand")
-  edges = drawing.doors.keys()
-  told = chain[last + 1..] + chain[..last + 1]
-  links = pressures.links_in(told)
-  told.map(demand => {
-    text = explain(drawing, site, demand)
-    match demand {
-      :drop(link, _) => {
-        position = links.find(link) else panic("the links come from this chain")
-        Finding { topic: :chain_door(position + 1), place: :edge(edges[link]), text }
-      }
-      :at_least(room) | :at_most(room) => Finding {
-        topic: :chain_limit,
-        place: place_of_room(drawing, room),
-        text,
-      }
-    }
-  })
-}
-
-fn remedy_findings(drawing: Plan, site: Plant, remedies: [Remedy]) -> List<Finding> {
-  proved require site.links.size == drawing.doors.size and remedies.size == site.links.size
-  claim shows_advice(result, drawing.doors.keys(), remedies)
-  claim every finding in result { finding.topic is :needs_airlock(_, _) | :needs_removal }
-
-  edges = drawing.doors.keys()
-  var findings = List<Finding>()
-  for at, remedy in remedies {
-    door = drawing.door_name(site.links[at])
-    (topic, text) = match remedy {
-      :leave => continue
-      :airlock(grade, kind) =>
-        (Topic.needs_airlock(grade, kind), "Put a grade {grade.letter} {kind} airlock at {door}.")
-      :remove => (
-        Topic.needs_removal,
-        "No single airlock was found to settle {door}. Remove it, ease a rule, or try two in a row.",
-      )
-    }
-
-    findings.push(Finding { topic, place: :edge(edges[at]), text })
-  }
-
-  findings
-}
-
-fn route_findings(drawing: Plan) -> List<Finding> {
-  claim every route in drawing.routes { flags_skips_of(result, drawing, route) }
-  claim every finding in result {
-    finding.topic is :route_fault(_) and is_no_false_skip(finding, drawing)
-  }
-
-  var findings = List<Finding>()
-  for at, route in drawing.routes {
-    for flag in routes.flags(drawing, route) {
-      from = drawing.rooms[drawing.room_at(flag.from)]
-      to = drawing.rooms[drawing.room_at(flag.to)]
-      fault = match flag.fault {
-        :skips_grade =>
-          "skips from {from.grade.letter} in {from.name} to {to.grade.letter} in {to.name}"
-        :no_door => "has no door from {from.name} to {to.name}"
-        :staff_through_hatch => "climbs through a hatch from {from.name} to {to.name}"
-      }
-
-      text = "{drawing.route_name(at)} {fault}."
-      findings.push(Finding { topic: :route_fault(flag.fault), place: :edge(flag.edge()), text })
-    }
-  }
-
-  findings
-}
-
-// The exception for dusty rooms lets dirt in, so the engineer is told wherever it's used.
-fn dirt_warnings(drawing: Plan, site: Plant) -> List<Finding> {
-  claim every finding in result { finding.topic is :warning(_) }
-
-  if not site.rules.dusty_may_draw_dirt { return [] }
-  edges = drawing.doors.keys()
-  var findings = List<Finding>()
-  for at, link in site.links {
-    for (from, to) in [(link.first, link.second), (link.second, link.first)] {
-      (source, target) = (drawing.rooms[from], drawing.rooms[to])
-      if target.purpose is :dusty and target.grade.cleanliness > source.grade.cleanliness {
-        text = "To hold its powder in, {target.name} draws dirtier air from {source.name}."
-        findings.push(Finding { topic: :warning(:dirty_air), place: :edge(edges[at]), text })
-      }
-    }
-  }
-
-  findings
-}
-
-fn door_count_warnings(drawing: Plan, site: Plant) -> List<Finding> {
-  claim every finding in result { finding.topic is :warning(_) }
-
-  var findings = List<Finding>()
-  for at, room in drawing.rooms {
-    if room.purpose is not :airlock { continue }
-    count = site.links.count(link => link.first == at or link.second == at)
-    if count == 2 { continue }
-    text = "An airlock has two doors, but {room.name} has {count}."
-    findings.push(Finding { topic: :warning(:door_count), place: place_of_room(drawing, at), text })
-  }
-
-  findings
-}
-
-fn cascade_warnings(drawing: Plan, site: Plant) -> List<Finding> {
-  proved require identical(site, drawing.plant())
-  claim every levels: List<Int> {
-    if pressures.works(site, levels) { warns_of_cascades(result, drawing, site, levels) }
-  }
-
-  claim every finding in result { finding.topic is :warning(_) }
-
-  var findings = List<Finding>()
-  for at, room in drawing.rooms {
-    if room.kind is not :cascade or pressures.passes_through(site, at) { continue }
-    text =
-      "The rules don't send air through {room.name}, a cascade. Set a flow, or choose another kind."
-    findings.push(Finding {
-      topic: :warning(:no_way_through),
-      place: place_of_room(drawing, at),
-      text,
-    })
-  }
-
-  findings
-}
-
-fn weak_door_warnings(drawing: Plan, site: Plant, levels: [Int]) -> List<Finding> {
-  proved require identical(site, drawing.plant()) and levels.size == drawing.rooms.size
-  claim warns_of_weak_doors(result, drawing, levels)
-  claim every finding in result { finding.topic is :warning(_) }
-
-  edges = drawing.doors.keys()
-  least = site.rules.airlock_drop
-  var findings = List<Finding>()
-  for at, link in site.links {
-    if site.spaces[link.first].airlock is none and site.spaces[link.second].airlock is none {
-      continue
-    }
-
-    drop = (levels[link.first] - levels[link.second]).abs()
-    if drop >= least { continue }
-    text = "An airlock needs {least} Pa at each door, but {drawing.door_name(link)} has {drop}."
-    findings.push(Finding { topic: :warning(:weak_door), place: :edge(edges[at]), text })
-  }
-
-  findings
-}
