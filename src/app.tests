@@ -1,14 +1,9 @@
 import random
+import ./answers { advice_in }
 import ./desk { Desk }
 import ./factories { factory, with_airlocks }
-import ./plans { airlock, below, right_of, room, row_of, suite_of }
+import ./plans { airlock, below, dusty, mill_and_press, right_of, room, row_of, suite_of }
 import ./review { Finding, Topic }
-
-fn advice_shown(state: App) -> List<(Topic, Place)> {
-  state.report().findings
-    .filter(finding => finding.topic is :needs_airlock(_, _) | :needs_removal)
-    .map(finding => (finding.topic, finding.place))
-}
 
 fn follow(edit state: App, topic: Topic, place: Place) {
   state.cursor = place
@@ -18,12 +13,12 @@ fn follow(edit state: App, topic: Topic, place: Place) {
 // Follows the advice in the order that `seed` chooses.
 fn expect_advice_to_hold(take drawing: Plan, seed: u64) {
   var state = App(drawing), dice = random.new(seed)
-  var left = advice_shown(state)
+  var left = advice_in(state.report())
   while not left.is_empty() {
     expect state.report().verdict is :impossible(_)
     (topic, place) = left.remove(dice.below(left.size))
     follow(edit state, topic, place)
-    expect advice_shown(state) == left
+    expect advice_in(state.report()) == left
   }
 
   expect state.report().verdict is :assigned(_)
@@ -44,7 +39,7 @@ test "the conflict doesn't end with advice left over" {
 test "an airlock that's built inside one just like it is no longer advised, and the rest still is" {
   var state = App(with_airlocks(factory(7180), 7180))
   edge = right_of(4, 2)
-  rest = advice_shown(state).filter(((_, place)) => place != :edge(edge))
+  rest = advice_in(state.report()).filter(((_, place)) => place != :edge(edge))
   before = copy state.drawing()
   state.cursor = :edge(edge)
   state.build_airlock()
@@ -52,7 +47,7 @@ test "an airlock that's built inside one just like it is no longer advised, and 
   lock = state.drawing().rooms.size - 1
   host = before.rooms[before.room_at(state.drawing().tiles_by_room()[lock][0])]
   expect Room { ..state.drawing().rooms[lock], name: host.name } == host
-  expect rest.size == 3 and advice_shown(state) == rest
+  expect rest.size == 3 and advice_in(state.report()) == rest
 }
 
 // Advice that was worked out afresh after each airlock ended by asking for a door to be removed.
@@ -66,16 +61,16 @@ fn between_fixed_rooms() -> Plan {
 
 test "an airlock doesn't turn the advice for another door into removing it" {
   var state = App(between_fixed_rooms())
-  shown = advice_shown(state)
+  shown = advice_in(state.report())
   expect shown.size == 4 and shown.all(((topic, _)) => topic is :needs_airlock(_, _))
   for (topic, place) in shown[2..] { follow(edit state, topic, place) }
-  expect advice_shown(state) == shown[..2]
+  expect advice_in(state.report()) == shown[..2]
 
   // Nor does making space for the next one, or an undo.
   state.change(drawing => drawing.give_tiles(1, [Tile(-1, 0)]))
-  expect advice_shown(state) == shown[..2]
+  expect advice_in(state.report()) == shown[..2]
   state.undo()
-  expect advice_shown(state) == shown[..2]
+  expect advice_in(state.report()) == shown[..2]
 }
 
 test "advice is worked out afresh when a rule or a room's settings change" (seed: u64) {
@@ -90,28 +85,29 @@ test "erasing a room that has no door doesn't change the advice" {
   var drawing = between_fixed_rooms()
   drawing.add_room(Room { name: "Shed", grade: :d }, [Tile(9, 9)])
   var state = App(drawing)
-  shown = advice_shown(state)
+  shown = advice_in(state.report())
   for (topic, place) in shown[2..] { follow(edit state, topic, place) }
   state.cursor = :tile(Tile(9, 9))
   state.erase()
-  expect advice_shown(state) == shown[..2]
+  expect advice_in(state.report()) == shown[..2]
 }
 
 test "advice that a fresh search would change outlasts erasing a room, an undo and a redo" {
   var drawing = factory(181)
   drawing.add_room(Room { name: "Shed", grade: :d }, [Tile(20, 20)])
   var state = App(drawing)
-  [first, (topic, place)] = advice_shown(state) else panic("this factory has two pieces of advice")
+  [first, (topic, place)] =
+    advice_in(state.report()) else panic("this factory has two pieces of advice")
   follow(edit state, topic, place)
-  expect advice_shown(App(state.drawing())) != [first]
+  expect advice_in(App(state.drawing()).report()) != [first]
 
   state.cursor = :tile(Tile(20, 20))
   state.erase()
-  expect advice_shown(state) == [first]
+  expect advice_in(state.report()) == [first]
   state.undo()
-  expect advice_shown(state) == [first]
+  expect advice_in(state.report()) == [first]
   state.redo()
-  expect advice_shown(state) == [first]
+  expect advice_in(state.report()) == [first]
 }
 
 // Presses a at the first door of a suite. Returns the airlock, and the pressures, with its own
@@ -128,8 +124,6 @@ fn built_in(take drawing: Plan) -> (Grade, AirlockKind, List<Int>) {
   )
 }
 
-fn dusty(name: Str) -> Room { Room { name, grade: :d, purpose: :dusty } }
-
 fn held_apart(pascals: Pascals) -> Plan {
   suite_of([
     Room { name: "Lobby", grade: :unclassified, fixed: 0 },
@@ -138,13 +132,13 @@ fn held_apart(pascals: Pascals) -> Plan {
 }
 
 test "two dusty rooms are advised a bubble, and a builds it" {
-  drawing = suite_of([dusty("Mill"), dusty("Press")])
-  expect advice_shown(App(drawing)) == [(:needs_airlock(:d, :bubble), :edge(right_of(2, 1)))]
+  drawing = mill_and_press()
+  expect advice_in(App(drawing).report()) == [(:needs_airlock(:d, :bubble), :edge(right_of(2, 1)))]
   expect built_in(drawing) == (:d, :bubble, [0, 0, 10])
 }
 
 test "too large a drop is advised a cascade, and a builds it" {
-  expect advice_shown(App(held_apart(30)))
+  expect advice_in(App(held_apart(30)).report())
     == [(:needs_airlock(:d, :cascade), :edge(right_of(2, 1)))]
   expect built_in(held_apart(30)) == (:d, :cascade, [0, 30, 10])
 }
@@ -188,15 +182,15 @@ test "advice keeps its kind while I redraw, until a room's settings change" {
   drawing.add_room(airlock("Lock", :d, :plain), [Tile(20, 20)])
   var state = App(drawing)
   door = Place.edge(right_of(2, 1))
-  expect advice_shown(state) == [(:needs_airlock(:d, :plain), door)]
+  expect advice_in(state.report()) == [(:needs_airlock(:d, :plain), door)]
 
   state.cursor = :edge(right_of(5, 1))
   state.erase()
-  expect advice_shown(state) == [(:needs_airlock(:d, :plain), door)]
+  expect advice_in(state.report()) == [(:needs_airlock(:d, :plain), door)]
 
   state.cursor = :tile(Tile(20, 20))
   state.next_kind()
-  expect advice_shown(state) == [(:needs_airlock(:d, :bubble), door)]
+  expect advice_in(state.report()) == [(:needs_airlock(:d, :bubble), door)]
 }
 
 // Returns a small square of rooms of any shape, with holes, and with doors in about half its walls.
@@ -308,9 +302,9 @@ test "renaming an airlock halfway through the advice leaves the rest of it" {
     (:needs_airlock(:b, :sink), :edge(below(1, 2))),
     (:needs_airlock(:d, :bubble), :edge(below(4, 5))),
   ]
-  expect advice_shown(state) == left
+  expect advice_in(state.report()) == left
   rename(edit state, 3, "Gowning")
-  expect state.drawing().rooms[3].name == "Gowning" and advice_shown(state) == left
+  expect state.drawing().rooms[3].name == "Gowning" and advice_in(state.report()) == left
   for (topic, place) in left { follow(edit state, topic, place) }
   expect state.report().verdict is :assigned(_)
 }
@@ -325,13 +319,14 @@ test "undo and redo bring back the advice that each drawing had" {
     (:needs_airlock(:d, :bubble), :edge(right_of(5, 4))),
     (:needs_airlock(:d, :bubble), :edge(below(4, 5))),
   ]
-  expect user.press("u").contains("Entry: grade A") and advice_shown(user.state) == [all[0], all[3]]
+  expect user.press("u").contains("Entry: grade A")
+    and advice_in(user.state.report()) == [all[0], all[3]]
   expect user.press("U").contains("Gowning: grade A")
-  expect advice_shown(user.state) == [all[0], all[3]]
+  expect advice_in(user.state.report()) == [all[0], all[3]]
   _ = user.press("uu")
-  expect advice_shown(user.state) == [all[0], all[1], all[3]]
+  expect advice_in(user.state.report()) == [all[0], all[1], all[3]]
   _ = user.press("u")
-  expect advice_shown(user.state) == all
+  expect advice_in(user.state.report()) == all
 }
 
 // Returns the pressures, the chain, the advice and the flags, without their words.
@@ -342,7 +337,7 @@ fn without_names(report: Review) -> (review.Verdict, List<(Topic, Place)>) {
 // Mostly follows the advice, and otherwise redraws or regrades.
 fn take_a_step(edit state: App, seed: u64) {
   var dice = random.new(seed)
-  advice = advice_shown(state)
+  advice = advice_in(state.report())
   if dice.below(3) > 0 and dice.choice(advice) is some((topic, place)) {
     return follow(edit state, topic, place)
   }

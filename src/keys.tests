@@ -1,9 +1,10 @@
+import ./answers { rows_in }
 import ./desk { Desk }
 import ./example
 import ./grid { Tile }
-import ./plan { Door, Plan, Room }
+import ./plan { Door, Plan }
 import ./plan_format
-import ./plans { airlock, below, gowning_suite, right_of, room, row_of, suite_of }
+import ./plans { airlock, below, gowning_suite, mill_and_press, right_of, room, row_of, suite_of }
 import ./plant
 
 test "two rooms and a door are drawn from nothing" {
@@ -67,14 +68,13 @@ test "spaces around a name are dropped, and spaces alone change nothing" {
   expect user.name_at(Tile(0, 0)) == "Wet store"
 }
 
-fn Desk.schedule_rows(edit self) -> List<Text> {
+fn Desk.schedule(edit self) -> Text {
   _ = @press("w")
-  text = @state.unwritten_schedule else panic("no pressures work")
-  text.lines()[1..].map(line => "{line}")
+  @state.unwritten_schedule else panic("no pressures work")
 }
 
 test "erasing an airlock brings back the conflict that it settled, and u brings back the airlock" {
-  var drawing = suite_of(["Mill", "Press"].map(name => Room { name, grade: :d, purpose: :dusty }))
+  var drawing = mill_and_press()
   y = each(1, 0)
   drawing.remove_door(right_of(2, 1))
   drawing.put_door(right_of(2, y), Door {})
@@ -96,13 +96,13 @@ test "of rooms that share as much wall with an erased airlock, the one above get
   for y in [-1, 2] { drawing.put_door(below(4, y), Door {}) }
   var user = Desk(drawing)
   expect user.press_at(:tile(Tile(4, 1)), "x").contains("Lab: grade C")
-  expect user.schedule_rows() == ["door,Lab,C,20,Hall,D,10,10"]
+  expect rows_in(user.schedule()) == ["door,Lab,C,20,Hall,D,10,10"]
 }
 
 test "an erased airlock that has most of its wall on the outside becomes outside" {
   var user = Desk(gowning_suite(:cascade))
   expect user.press_at(:tile(Tile(4, 1)), "x").contains("Outside: grade U")
-  expect user.schedule_rows()
+  expect rows_in(user.schedule())
     == ["door,Lobby,U,0,Outside,U,0,0", "door,Corridor,D,10,Outside,U,0,10"]
 }
 
@@ -205,7 +205,7 @@ test "the sheet's last wall can have a door, and the cursor stops there" {
   var user = Desk(drawing)
   expect user.press("→d→").contains("That's the end of the sheet.")
   expect user.state.cursor == :edge(right_of(1_000_000, 0))
-  expect user.schedule_rows() == ["door,Store,D,10,Outside,U,0,10"]
+  expect rows_in(user.schedule()) == ["door,Store,D,10,Outside,U,0,10"]
 }
 
 test "a skip is flagged while it's traced, and stays flagged when the route is hidden" {

@@ -6,7 +6,7 @@ import tasks
 import unix { FakeTerminal }
 import extra/tui
 import ./plan { Door, Room }
-import ./plans { gowning_suite, right_of, room, suite_of }
+import ./plans { gowning_suite, mill_and_press, right_of, room, suite_of }
 
 with Env = FakeEnv { vars: Map(), arguments: ["plan.json"] },
   Fs, Disk, FileInfo, FileControl = FakeDisk.new(),
@@ -187,10 +187,6 @@ test "a schedule has the pressures at the last w, however fast the keys come" {
   open_with(gowning_suite(:cascade))
   Stdin.after(1s, each("wq", "wgq", "gwuwgq"))
   expect main() == 0 and Fs.files["plant.csv"] == gowning_schedule
-}
-
-fn mill_and_press() -> Plan {
-  suite_of(["Mill", "Press"].map(name => Room { name, grade: :d, purpose: :dusty }))
 }
 
 test "w writes nothing while no pressures work, and says so" {

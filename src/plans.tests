@@ -22,6 +22,8 @@ pub fn row_of(grades: [Grade]) -> Plan {
 
 pub fn room(name: Str, grade: Grade) -> Room { Room { name, grade } }
 
+pub fn dusty(name: Str) -> Room { Room { name, grade: :d, purpose: :dusty } }
+
 pub fn airlock(name: Str, grade: Grade, kind: AirlockKind) -> Room {
   Room { name, grade, purpose: :airlock, kind }
 }
@@ -40,6 +42,9 @@ pub fn suite_of(rooms: [Room]) -> Plan {
 pub fn gowning_suite(kind: AirlockKind) -> Plan {
   suite_of([room("Lobby", :unclassified), airlock("Gowning", :d, kind), room("Corridor", :d)])
 }
+
+// Two dusty rooms that share a door, which is always a conflict.
+pub fn mill_and_press() -> Plan { suite_of([dusty("Mill"), dusty("Press")]) }
 
 // Returns a row whose advice takes a search that doubles with each two rooms.
 pub fn cascade_row(count: Size) -> Plan {

@@ -1,5 +1,6 @@
 import random
 import ./airlock_site
+import ./answers { advice_in }
 import ./example
 import ./factories { factory, with_airlocks }
 import ./plan { Door }
@@ -213,12 +214,6 @@ test "a conflict has doors and advice, and following the advice settles it" (
   }
 
   expect Review.of(drawing).verdict is :assigned(_)
-}
-
-fn advice_in(report: Review) -> List<(Topic, Place)> {
-  report.findings
-    .filter(finding => finding.topic is :needs_airlock(_, _) | :needs_removal)
-    .map(finding => (finding.topic, finding.place))
 }
 
 // Erases or draws over some of a corner of a factory's room. Its doors stay joined, but rooms come

@@ -1,3 +1,4 @@
+import ./answers { rows_in }
 import ./factories { factory }
 import ./plan { Door, Room }
 import ./plans { airlock, below, right_of, room, row_of, suite_of }
@@ -7,8 +8,6 @@ fn schedule_of(drawing: Plan) -> Text {
   :assigned(levels) = Review.of(drawing).verdict else panic("no pressures work")
   encode(drawing, levels)
 }
-
-fn rows_of(drawing: Plan) -> List<Text> { schedule_of(drawing).lines()[1..].map(line => "{line}") }
 
 test "a room with no doors gives the heading alone" {
   expect schedule_of(suite_of([room("Store", :d)]))
@@ -33,7 +32,7 @@ test "lines go down the drawing and then across, each from the room that the air
   )
   for edge in [right_of(2, 4), below(4, 2), below(1, 2)] { drawing.put_door(edge, Door {}) }
   drawing.put_door(right_of(2, 1), Door { opening: :hatch })
-  expect rows_of(drawing) == [
+  expect rows_in(schedule_of(drawing)) == [
     "hatch,Wash,D,10,Store,D,10,0",
     "door,Lab,C,20,Wash,D,10,10",
     "door,Store,D,10,Press,D,0,10",
@@ -48,7 +47,7 @@ test "round one tile, the doors go top, left, right, bottom, and still air goes 
   drawing.put_door(right_of(-1, 0), Door { opening: :hatch })
   drawing.put_door(below(0, -1), Door {})
   drawing.put_door(below(0, 0), Door { opening: :hatch })
-  expect rows_of(drawing) == [
+  expect rows_in(schedule_of(drawing)) == [
     "door,Outside,U,0,Shed,U,0,0",
     "hatch,Outside,U,0,Shed,U,0,0",
     "door,Shed,U,0,Outside,U,0,0",
@@ -72,7 +71,7 @@ test "a name is quoted if it has a comma, a double quote or a line break" {
 test "two doors between the same rooms get a line each" {
   var drawing = row_of([:d, :c])
   drawing.put_door(right_of(1, 1), Door {})
-  expect rows_of(drawing) == ["door,R2,C,20,R1,D,10,10", "door,R2,C,20,R1,D,10,10"]
+  expect rows_in(schedule_of(drawing)) == ["door,R2,C,20,R1,D,10,10", "door,R2,C,20,R1,D,10,10"]
 }
 
 test "a schedule is known again, whatever its rooms are called" (first: Text, second: Text) {

@@ -1,3 +1,4 @@
+import ./answers { advice_in }
 import ./desk { Desk }
 import ./example
 import ./plan { Plan }
@@ -56,16 +57,12 @@ test "the screen says that the search was cut short, for as long as its advice s
   expect small.press("").contains("Put a grade") and not small.press("").contains("cut short")
 
   var user = Desk(cascade_row(54), (160, 50))
-  var left = user.state.report().findings.filter(finding => finding.topic is :needs_airlock(_, _))
-  while left.pop() is some(finding) {
+  var left = advice_in(user.state.report())
+  while left.pop() is some((topic, place)) {
+    expect topic is :needs_airlock(_, _)
     expect user.press("").contains("The search for airlocks was cut short.")
-    user.state.cursor = finding.place
-    _ = user.press("a")
-    expect user.state.report().findings.filter_map(each => if each.topic is :needs_airlock(_, _) {
-      (each.topic, each.place)
-    } else {
-      none
-    }) == left.map(each => (each.topic, each.place))
+    _ = user.press_at(place, "a")
+    expect advice_in(user.state.report()) == left
   }
 
   screen = user.press("")
@@ -91,7 +88,7 @@ test "advice that was cut short comes back with an undo, and goes when a rule is
 }
 
 fn Desk.airlock_count(self) -> Int {
-  @state.report().findings.count(finding => finding.topic is :needs_airlock(_, _))
+  advice_in(@state.report()).count(((topic, _)) => topic is :needs_airlock(_, _))
 }
 
 fn with_doors_in_order(take drawing: Plan) -> Plan {
