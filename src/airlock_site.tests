@@ -1,6 +1,6 @@
 import ./airlocks
 import ./plan { Route }
-import ./plans { Stroke, below, drawn_by, right_of, row_of }
+import ./sample_drawings { Stroke, below, drawn_by, right_of, row_of }
 import ./pressures
 
 test "an airlock's doors face each other" {

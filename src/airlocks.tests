@@ -1,7 +1,9 @@
 import random
-import ./plans { cascade_row }
+import ./sample_drawings { cascade_row }
 import ./plant { Rules }
-import ./plants { Sketch, airlock, door, dusty, plant_of, room, strained_plant, with_airlocks }
+import ./sample_plants {
+  Sketch, airlock_space, door, dusty_space, plant_of, space, strained_plant, with_airlock_spaces,
+}
 
 // These plants are small, so their search is always complete.
 fn advised(site: Plant, standing: [Remedy] = []) -> List<Remedy> {
@@ -15,53 +17,54 @@ expect grades_between(:d, :c) == [:c, :d]
 expect grades_between(:b, :d) == [:c, :b, :d]
 
 test "a plant that works needs nothing" {
-  expect advised(plant_of([room(:d)], [door(0, 1)])) == [:leave]
+  expect advised(plant_of([space(:d)], [door(0, 1)])) == [:leave]
 }
 
 test "two dusty rooms get an airlock that blows into both" {
-  site = plant_of([dusty(:d), dusty(:d)], [door(1, 2)])
+  site = plant_of([dusty_space(:d), dusty_space(:d)], [door(1, 2)])
   expect advised(site) == [:airlock(:d, :bubble)]
   expect pressures.assign(apply(site, advised(site))) == :assigned([0, 0, 0, 10])
 }
 
 test "the airlock goes on the shortcut" {
-  site = plant_of([room(:d), room(:c), room(:b)], [door(0, 1), door(1, 2), door(3, 0), door(2, 3)])
+  site =
+    plant_of([space(:d), space(:c), space(:b)], [door(0, 1), door(1, 2), door(3, 0), door(2, 3)])
   expect advised(site) == [:leave, :leave, :airlock(:c, :cascade), :leave]
 }
 
 test "one chain can need two airlocks" {
-  rooms = [room(:d), Space { grade: :c, fixed: 80 }]
+  rooms = [space(:d), Space { grade: :c, fixed: 80 }]
   expect advised(plant_of(rooms, [door(0, 1), door(1, 2)]))
     == [:airlock(:d, :cascade), :airlock(:c, :cascade)]
 }
 
 test "an airlock below both its neighbors protects a room that can't be raised enough" {
-  site = plant_of([room(:d)], [door(0, 1)], Rules { highest: 9 })
+  site = plant_of([space(:d)], [door(0, 1)], Rules { highest: 9 })
   expect advised(site) == [:airlock(:unclassified, :sink)]
   expect pressures.assign(apply(site, advised(site))) == :assigned([0, 9, -5])
   expect pressures.assign(apply(site, [:airlock(:unclassified, :plain)])) == :assigned([0, 9, -1])
 }
 
 test "no airlock makes up for weak air handling, but other conflicts still get theirs" {
-  rooms = [room(:d), dusty(:unclassified), dusty(:unclassified)]
+  rooms = [space(:d), dusty_space(:unclassified), dusty_space(:unclassified)]
   site = plant_of(rooms, [door(0, 1), door(2, 3)], Rules { highest: 9, lowest: 0, dust_drop: 5 })
   expect advised(site) == [:remove, :airlock(:unclassified, :bubble)]
 }
 
 test "a door isn't removed where two airlocks of other grades would keep it" {
-  rooms = [Space { grade: :unclassified, fixed: 20 }, room(:c), Space { grade: :a, fixed: 10 }]
+  rooms = [Space { grade: :unclassified, fixed: 20 }, space(:c), Space { grade: :a, fixed: 10 }]
   expect advised(plant_of(rooms, [door(1, 2), door(2, 3)]))
     == [:airlock(:c, :bubble), :airlock(:a, :bubble)]
 }
 
 test "nor where airlocks beside a bubble would keep it" {
-  rooms = [airlock(:d, :bubble), Space { grade: :c, fixed: 5 }]
+  rooms = [airlock_space(:d, :bubble), Space { grade: :c, fixed: 5 }]
   site = plant_of(rooms, [door(0, 1), door(1, 2)], Rules { airlock_drop: 10, max_across_door: 10 })
   expect advised(site) == [:airlock(:unclassified, :plain), :airlock(:d, :sink)]
 }
 
 test "two airlocks aren't advised if each is needed only for the other" {
-  rooms = [room(:b), Space { grade: :unclassified, fixed: 45 }]
+  rooms = [space(:b), Space { grade: :unclassified, fixed: 45 }]
   site = plant_of(rooms, [door(0, 1), door(0, 1), door(1, 2)], Rules { max_across_door: 15 })
   expect advised(site) == [:leave, :leave, :remove]
 }
@@ -71,7 +74,7 @@ fn can_be_assigned(site: Plant, remedies: [Remedy]) -> Bool {
 }
 
 test "standing advice is kept only as far as it's needed, and only if it's enough" {
-  site = plant_of([dusty(:d), dusty(:c)], [door(0, 1), door(1, 2)])
+  site = plant_of([dusty_space(:d), dusty_space(:c)], [door(0, 1), door(1, 2)])
   expect advised(site) == [:leave, :airlock(:c, :bubble)]
   expect advised(site, [:airlock(:d, :plain), :airlock(:d, :plain)])
     == [:leave, :airlock(:d, :plain)]
@@ -108,7 +111,7 @@ test "if one airlock is enough, no more is advised" (sketch: Sketch) {
 // Returns each plant twice, the second time with airlocks of all kinds drawn in it.
 fn strained_plants(edit dice: random.Rng, count: Size) -> List<Plant> {
   plants = List.filled_by(count, _ => strained_plant(edit dice))
-  plants + plants.map(site => with_airlocks(site, edit dice))
+  plants + plants.map(site => with_airlock_spaces(site, edit dice))
 }
 
 // Tries each grade of airlock, and none, at each of `doors`. They're removed in `remedies`.
@@ -200,7 +203,7 @@ test "standing advice that's enough keeps its kinds, and then stays as it is" (s
 }
 
 test "an airlock that takes the place of removing a door gets a kind" {
-  site = plant_of([dusty(:d), dusty(:d)], [door(1, 2)])
+  site = plant_of([dusty_space(:d), dusty_space(:d)], [door(1, 2)])
   expect advised(site, [:remove]) == [:airlock(:d, :bubble)]
 }
 
@@ -236,7 +239,7 @@ test "the search is never cut short without a cascade, a bubble or a sink" (seed
 test "a hard row doesn't leave two airlocks elsewhere that are needed only for each other" {
   var site = cascade_row(44).plant()
   (sink, bubble) = (site.spaces.size, site.spaces.size + 1)
-  site.spaces.extend([airlock(:unclassified, :sink), airlock(:c, :bubble)])
+  site.spaces.extend([airlock_space(:unclassified, :sink), airlock_space(:c, :bubble)])
   site.links.extend([
     Link { ..door(sink, bubble), flow: :forward },
     Link { ..door(sink, bubble), flow: :backward },

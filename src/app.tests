@@ -1,8 +1,8 @@
 import random
 import ./answers { advice_in }
 import ./desk { Desk }
-import ./factories { factory, with_airlocks }
-import ./plans { airlock, below, dusty, mill_and_press, right_of, room, row_of, suite_of }
+import ./factories { factory, factory_with_airlocks }
+import ./sample_drawings { airlock, below, dusty, mill_and_press, right_of, room, row_of, suite_of }
 import ./review { Finding, Topic }
 
 fn follow(edit state: App, topic: Topic, place: Place) {
@@ -29,7 +29,7 @@ test "following one piece of advice leaves the rest as it was, until the conflic
   order: u64,
 ) {
   expect_advice_to_hold(factory(seed), order)
-  expect_advice_to_hold(with_airlocks(factory(seed), seed), order)
+  expect_advice_to_hold(factory_with_airlocks(seed), order)
 }
 
 test "the conflict doesn't end with advice left over" {
@@ -37,7 +37,7 @@ test "the conflict doesn't end with advice left over" {
 }
 
 test "an airlock that's built inside one just like it is no longer advised, and the rest still is" {
-  var state = App(with_airlocks(factory(7180), 7180))
+  var state = App(factory_with_airlocks(7180))
   edge = right_of(4, 2)
   rest = advice_in(state.report()).filter(((_, place)) => place != :edge(edge))
   before = copy state.drawing()
@@ -377,6 +377,6 @@ test "however rooms are renamed, the same steps give the same pressures, chain a
   var dice = random.new(seed)
   for _ in 0..20 {
     number = u64(dice.below(1_000_000))
-    expect_names_not_to_matter(with_airlocks(factory(number), number), edit dice)
+    expect_names_not_to_matter(factory_with_airlocks(number), edit dice)
   }
 }

@@ -1,4 +1,4 @@
-import ./plans { row_of }
+import ./sample_drawings { row_of }
 
 test "the pressures follow each change, undo and redo" {
   var work = Document(row_of([:d]))

@@ -42,9 +42,9 @@ pub fn factory(seed: u64) -> Plan {
   drawing
 }
 
-// Makes airlocks of about a third of the rooms.
-pub fn with_airlocks(take drawing: Plan, seed: u64) -> Plan {
-  var dice = random.new(~seed)
+// Returns the same factory, with airlocks made of about a third of its rooms.
+pub fn factory_with_airlocks(seed: u64) -> Plan {
+  var dice = random.new(~seed), drawing = factory(seed)
   for at in 1..drawing.rooms.size {
     kind = AirlockKind.all.get(dice.below(12)) else continue
     drawing.change_room(at, room => room = Room { ..room, purpose: :airlock, kind })

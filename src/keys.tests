@@ -4,7 +4,9 @@ import ./example
 import ./grid { Tile }
 import ./plan { Door, Plan }
 import ./plan_format
-import ./plans { airlock, below, gowning_suite, mill_and_press, right_of, room, row_of, suite_of }
+import ./sample_drawings {
+  airlock, below, gowning_suite, mill_and_press, right_of, room, row_of, suite_of,
+}
 import ./plant
 
 test "two rooms and a door are drawn from nothing" {

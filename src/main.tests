@@ -6,7 +6,7 @@ import tasks
 import unix { FakeTerminal }
 import extra/tui
 import ./plan { Door, Room }
-import ./plans { gowning_suite, mill_and_press, right_of, room, suite_of }
+import ./sample_drawings { gowning_suite, mill_and_press, right_of, room, suite_of }
 
 with Env = FakeEnv { vars: Map(), arguments: ["plan.json"] },
   Fs, Disk, FileInfo, FileControl = FakeDisk.new(),

@@ -2,7 +2,7 @@ import extra/term_ui as ui
 import ./example
 import ./factories { factory }
 import ./plan { Door }
-import ./plans { Stroke, airlock, below, drawn_by, right_of, row_of }
+import ./sample_drawings { Stroke, airlock, below, drawn_by, right_of, row_of }
 import ./plant { AirlockKind, Flow }
 import ./schedule
 

@@ -1,4 +1,4 @@
-import ./plans { Near, Stroke, below, drawn_by, right_of, row_of }
+import ./sample_drawings { Near, Stroke, below, drawn_by, right_of, row_of }
 
 fn names(drawing: Plan) -> List<Text> { drawing.rooms.map(room => room.name) }
 

@@ -1,7 +1,7 @@
 import sim
 import system { FakeDisk, FakeLog }
 import tasks
-import ./plans { row_of }
+import ./sample_drawings { row_of }
 import ./plant { Difference }
 
 with Fs, Disk, FileInfo, FileControl = disk_with_plan(), Log = FakeLog.new()

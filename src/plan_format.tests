@@ -1,5 +1,5 @@
 import ./example
-import ./plans { Stroke, drawn_by, gowning_suite, right_of }
+import ./sample_drawings { Stroke, drawn_by, gowning_suite, right_of }
 
 test "a plan reads back as it was" (strokes: List<Stroke>, rules: Rules, name: Text) {
   var drawing = drawn_by(strokes)

@@ -1,5 +1,7 @@
 import random
-import ./plants { Sketch, airlock, door, dusty, plant_of, room, with_airlocks }
+import ./sample_plants {
+  Sketch, airlock_space, door, dusty_space, plant_of, space, with_airlock_spaces,
+}
 
 fn conflicting_links(site: Plant) -> List<Size> {
   :conflict(chain) = assign(site) else return []
@@ -9,32 +11,32 @@ fn conflicting_links(site: Plant) -> List<Size> {
 }
 
 test "pressure steps down from clean to dirty" {
-  site = plant_of([room(:d), room(:c), room(:c)], [door(0, 1), door(2, 1), door(2, 3)])
+  site = plant_of([space(:d), space(:c), space(:c)], [door(0, 1), door(2, 1), door(2, 3)])
   expect assign(site) == :assigned([0, 10, 20, 20])
 }
 
 test "a room with no door gets the usual pressure for its grade" {
   expect assign(plant_of([], [])) == :assigned([0])
-  expect assign(plant_of([dusty(:a)], [])) == :assigned([0, 30])
+  expect assign(plant_of([dusty_space(:a)], [])) == :assigned([0, 30])
 }
 
 test "a dusty room goes below the outside only if it has to" {
-  expect assign(plant_of([room(:d), dusty(:d)], [door(1, 2)])) == :assigned([0, 10, 0])
-  expect assign(plant_of([room(:d), dusty(:d)], [door(0, 2)])) == :assigned([0, 10, -10])
+  expect assign(plant_of([space(:d), dusty_space(:d)], [door(1, 2)])) == :assigned([0, 10, 0])
+  expect assign(plant_of([space(:d), dusty_space(:d)], [door(0, 2)])) == :assigned([0, 10, -10])
 }
 
 test "a clean dusty room draws from a dirtier one, unless the rules forbid that" {
-  lenient = plant_of([room(:d), dusty(:c)], [door(0, 1), door(1, 2)])
+  lenient = plant_of([space(:d), dusty_space(:c)], [door(0, 1), door(1, 2)])
   expect assign(lenient) == :assigned([0, 20, 10])
   expect conflicting_links(Plant { ..lenient, rules: Rules { dusty_may_draw_dirt: false } }) == [1]
 }
 
 test "two dusty rooms can't share a door" {
-  expect conflicting_links(plant_of([dusty(:d), dusty(:c)], [door(1, 2)])) == [0]
+  expect conflicting_links(plant_of([dusty_space(:d), dusty_space(:c)], [door(1, 2)])) == [0]
 }
 
 test "a shortcut across three steps is a chain of four doors" {
-  rooms = [room(:d), room(:c), room(:b), room(:d)]
+  rooms = [space(:d), space(:c), space(:b), space(:d)]
   links = [
     door(0, 1),
     door(1, 4),
@@ -48,32 +50,40 @@ test "a shortcut across three steps is a chain of four doors" {
 }
 
 test "a fixed pressure is kept, even beyond the range for other rooms" {
-  site = plant_of([room(:d), Space { grade: :c, fixed: 70 }], [door(1, 2)])
+  site = plant_of([space(:d), Space { grade: :c, fixed: 70 }], [door(1, 2)])
   expect assign(site) == :assigned([0, 45, 70])
   expect conflicting_links(plant_of([Space { grade: :d, fixed: 9 }], [door(0, 1)])) == [0]
 }
 
-fn row_of(take rooms: List<Space>, rules: Rules = Rules {}) -> Plant {
+fn plant_in_a_row(take rooms: List<Space>, rules: Rules = Rules {}) -> Plant {
   plant_of(rooms, List.filled_by(rooms.size - 1, at => door(at + 1, at + 2)), rules)
 }
 
 test "each kind of airlock between a lobby and a corridor" {
-  (lobby, corridor) = (room(:unclassified), room(:d))
-  expect assign(row_of([lobby, airlock(:d, :plain), corridor])) == :assigned([0, 0, 10, 10])
-  expect assign(row_of([lobby, airlock(:d, :cascade), corridor])) == :assigned([0, 0, 10, 15])
-  expect assign(row_of([lobby, airlock(:d, :bubble), corridor])) == :assigned([0, 0, 15, 10])
-  expect conflicting_links(row_of([lobby, airlock(:d, :sink), corridor])) == [0]
-  expect assign(row_of([lobby, airlock(:d, :cascade), corridor], Rules { airlock_drop: 12 }))
-    == :assigned([0, 0, 12, 24])
+  (lobby, corridor) = (space(:unclassified), space(:d))
+  expect assign(plant_in_a_row([lobby, airlock_space(:d, :plain), corridor]))
+    == :assigned([0, 0, 10, 10])
+  expect assign(plant_in_a_row([lobby, airlock_space(:d, :cascade), corridor]))
+    == :assigned([0, 0, 10, 15])
+  expect assign(plant_in_a_row([lobby, airlock_space(:d, :bubble), corridor]))
+    == :assigned([0, 0, 15, 10])
+  expect conflicting_links(plant_in_a_row([lobby, airlock_space(:d, :sink), corridor])) == [0]
+  expect assign(plant_in_a_row([lobby, airlock_space(:d, :cascade), corridor], Rules {
+    airlock_drop: 12,
+  })) == :assigned([0, 0, 12, 24])
 }
 
 test "a sink goes down, rather than its neighbors up" {
-  expect assign(row_of([room(:d), airlock(:d, :sink), room(:d)])) == :assigned([0, 10, 5, 10])
+  expect assign(plant_in_a_row([space(:d), airlock_space(:d, :sink), space(:d)]))
+    == :assigned([0, 10, 5, 10])
 }
 
 test "a cascade asks nothing of another airlock, where no rule requires a way" {
-  expect assign(row_of([room(:d), airlock(:d, :cascade), airlock(:d, each(:plain, :cascade))]))
-    == :assigned([0, 15, 10, 10])
+  expect assign(plant_in_a_row([
+    space(:d),
+    airlock_space(:d, :cascade),
+    airlock_space(:d, each(:plain, :cascade)),
+  ])) == :assigned([0, 15, 10, 10])
 }
 
 // `outflow` is how far the airlock is above the room beyond, and `way_out` leads there.
@@ -139,7 +149,7 @@ fn every_answer(site: Plant) -> List<[Int; 5]> {
 test "it agrees with trying every set of pressures" (sketch: Sketch, seed: u64) {
   var dice = random.new(seed)
   expect_best_answer(sketch.plant())
-  expect_best_answer(with_airlocks(sketch.plant(), edit dice))
+  expect_best_answer(with_airlock_spaces(sketch.plant(), edit dice))
 }
 
 fn expect_best_answer(site: Plant) {

@@ -2,9 +2,11 @@ import random
 import ./airlock_site
 import ./answers { advice_in }
 import ./example
-import ./factories { factory, with_airlocks }
+import ./factories { factory, factory_with_airlocks }
 import ./plan { Door }
-import ./plans { Stroke, airlock, below, drawn_by, gowning_suite, right_of, room, row_of, suite_of }
+import ./sample_drawings {
+  Stroke, airlock, below, drawn_by, gowning_suite, right_of, room, row_of, suite_of,
+}
 import ./standing_advice
 
 fn texts(drawing: Plan) -> List<Text> { Review.of(drawing).findings.map(finding => finding.text) }
@@ -159,7 +161,7 @@ test "air that has to go both ways at one door doesn't pass through a cascade" {
 }
 
 test "each airlock holds its air as its kind says, or has a warning" (seed: u64) {
-  drawing = with_airlocks(factory(seed), seed)
+  drawing = factory_with_airlocks(seed)
   report = Review.of(drawing)
   :assigned(levels) = report.verdict else {
     expect not report.findings.any(finding => finding.topic is :warning(:weak_door))

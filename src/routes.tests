@@ -1,5 +1,5 @@
 import ./plan { Door }
-import ./plans { right_of, row_of }
+import ./sample_drawings { right_of, row_of }
 import ./plant { Grade }
 
 fn faults(drawing: Plan, traffic: plan.Traffic, columns: [Int]) -> List<(Fault, Edge)> {

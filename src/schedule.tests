@@ -1,7 +1,7 @@
 import ./answers { rows_in }
 import ./factories { factory }
 import ./plan { Door, Room }
-import ./plans { airlock, below, right_of, room, row_of, suite_of }
+import ./sample_drawings { airlock, below, right_of, room, row_of, suite_of }
 import ./review { Review }
 
 fn schedule_of(drawing: Plan) -> Text {

@@ -2,7 +2,7 @@ import ./answers { advice_in }
 import ./desk { Desk }
 import ./example
 import ./plan { Plan }
-import ./plans { cascade_row, right_of, row_of }
+import ./sample_drawings { cascade_row, right_of, row_of }
 import ./plant
 
 test "the example fits a small terminal" {

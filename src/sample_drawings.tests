@@ -1,4 +1,4 @@
-// Builds plans for tests.
+// Builds drawings for tests, with their rooms on tiles and their doors in walls.
 import ./grid { Edge, Side, Tile }
 import ./plan { Door, Plan, Purpose, Room }
 import ./plant { AirlockKind, Grade }

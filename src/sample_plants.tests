@@ -1,15 +1,15 @@
-// Builds plants for tests.
+// Builds plants for tests. These have spaces and links, and no geometry.
 import random
 import ./plant { AirlockKind, Flow, Grade, Link, Opening, Pascals, Plant, Rules, Space }
 
-pub fn room(grade: Grade) -> Space { Space { grade } }
-pub fn dusty(grade: Grade) -> Space { Space { grade, is_dusty: true } }
-pub fn airlock(grade: Grade, kind: AirlockKind) -> Space { Space { grade, airlock: kind } }
+pub fn space(grade: Grade) -> Space { Space { grade } }
+pub fn dusty_space(grade: Grade) -> Space { Space { grade, is_dusty: true } }
+pub fn airlock_space(grade: Grade, kind: AirlockKind) -> Space { Space { grade, airlock: kind } }
 pub fn door(first: Size, second: Size) -> Link { Link { first, second } }
 
 // The rooms are numbered from 1, after the outside.
 pub fn plant_of(take rooms: List<Space>, take links: List<Link>, rules: Rules = Rules {}) -> Plant {
-  rooms.insert(0, room(:unclassified))
+  rooms.insert(0, space(:unclassified))
   Plant { spaces: rooms, links, rules }
 }
 
@@ -54,7 +54,7 @@ pub fn Sketch.plant(self) -> Plant {
 }
 
 // Makes airlocks of about half of the rooms that aren't dusty.
-pub fn with_airlocks(take site: Plant, edit dice: random.Rng) -> Plant {
+pub fn with_airlock_spaces(take site: Plant, edit dice: random.Rng) -> Plant {
   for at in 1..site.spaces.size {
     if not site.spaces[at].is_dusty { site.spaces[at].airlock = AirlockKind.all.get(dice.below(7)) }
   }
