@@ -163,8 +163,9 @@ test "no lesser part of the advice is enough, whatever advice was standing" (see
   }
 }
 
-// Says from the ticket's words whether air would enter a new cascade of this grade from the room at
-// one end of a link (1), leave it for that room (-1), or neither. `inward` leads from there.
+// Says whether air would enter a new cascade of this grade from the room at one end of a link (1),
+// leave it for that room (-1), or neither. `inward` leads from there. The air goes the way that
+// grades, dust, a set flow or the room's kind require, and otherwise in, unless that's an airlock.
 fn way_at(room: Space, grade: Grade, link: Link, inward: plant.Flow) -> Int {
   is_set_outward = link.flow is some(flow) and flow != inward
   if room.is_dusty or Int(grade) > Int(room.grade) or is_set_outward { return -1 }

@@ -223,7 +223,8 @@ fn patchwork_edges() -> List<Edge> {
   edges
 }
 
-// Says from the ticket's words who gets an erased room's floor.
+// An erased airlock's floor goes to the neighbor that shares the most wall with it. In a tie a room
+// beats the outside, and then the room whose wall comes first wins. Any other floor goes outside.
 fn expected_heir(drawing: Plan, erased: Size) -> Size {
   if drawing.rooms[erased].purpose is not :airlock { return outside }
   beyond_each_wall = patchwork_edges().filter_map(edge => {

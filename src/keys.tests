@@ -253,31 +253,37 @@ test "each rule can be changed, within its range" {
   }
 }
 
-test "the help fits a small terminal, and keys don't reach the drawing behind it" {
+test "the help fits a small terminal, and covers airlocks and the schedule" {
+  var user = Desk(each(Plan(), row_of([:d]), gowning_suite(:plain)))
+  help = user.press("?")
+  expect not help.contains("…")
+  for words in [
+    "Arrows  move",
+    "t    plain, cascade",
+    "w      write the door schedule (.csv)",
+    "(CAS)",
+    "(BUB)",
+    "(SNK)",
+    "a route's fault / a warning",
+  ] {
+    expect help.contains(words)
+  }
+}
+
+test "keys don't reach the drawing behind the help" {
   var user = Desk(row_of([:d]))
-  screen = user.press("?x")
-  expect screen.contains("a route's fault") and not screen.contains("…")
+  expect user.press("?") == user.press("x")
   expect user.press("q").contains("R1: grade D") and not user.session.has_quit()
 }
 
-test "the hints, the help and the rules cover airlocks, and fit a small terminal" {
+test "the hints and the rules cover airlocks, and fit a small terminal" {
   var user = Desk(gowning_suite(:plain))
   expect not user.press("").contains("cascade")
   hinted = user.press("→→→→→→")
   expect hinted.contains("t plain/cascade/bubble/sink") and hinted.contains("x erase")
 
-  help = user.press("?")
-  for words in [
-    "Arrows  move",
-    "t    plain, cascade",
-    "(CAS)",
-    "(BUB)",
-    "(SNK)",
-    "a route's fault",
-  ] {
-    expect help.contains(words)
-  }
-
+  // Esc has to close the help for o to open the rules.
+  _ = user.press("?")
   rules = user.press("\x1bo")
   expect rules.contains("Least drop at an airlock's door          5 Pa")
   expect rules.contains("A dusty room may draw dirtier air         yes")
@@ -299,13 +305,6 @@ test "w does nothing while outlining, tracing or in a dialog" {
   var user = Desk(row_of([:d, :c]))
   _ = user.press("{each("r", "e", "c", "s", "m", "n", "p", "o", "?")}w")
   expect user.state.unwritten_schedule is none and user.state.mode is not :moving
-}
-
-test "the help covers w, and still fits a small terminal" {
-  var user = Desk(Plan())
-  screen = user.press("?")
-  expect screen.contains("w      write the door schedule (.csv)") and not screen.contains("…")
-  expect screen.contains("Arrows  move") and screen.contains("a route's fault / a warning")
 }
 
 const every_key = "←→↑↓←→↑↓←→↑↓\r\r\r\t\t\x7f\x1brecnpgGktdhfaxsmvXwouU?5-"
