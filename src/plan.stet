@@ -145,7 +145,7 @@ pub fn Plan.give_tiles(edit self, room: Size, tiles: [Tile]) {
     @floor[tile] = room
   }
 
-  (rooms, floor) = tidied(@rooms, @floor)
+  (rooms, floor) = one_room_per_piece(@rooms, @floor)
   @doors.retain((edge, _) => floor.get(edge.tile) != floor.get(edge.far_tile()))
   (@rooms, @floor) = (rooms, floor)
 }
@@ -193,50 +193,96 @@ fn Plan.main_neighbor(self, tiles: [Tile]) -> Size {
   @room_at(beyond)
 }
 
-// A room that has been cut in two becomes two rooms, since the halves no longer share their air.
-// Rooms with no tiles go.
-fn tidied(old_rooms: [Room], old_floor: Map<Tile, Size>) -> (List<Room>, Map<Tile, Size>) {
+// A joined part of a room's floor.
+data Piece { room: Size, tiles: List<Tile>, is_largest: Bool }
+
+// Returns the rooms and the floor, numbered afresh. A room that has been cut in two becomes two
+// rooms, since the halves no longer share their air. A room with no tiles has no piece, so it goes.
+fn one_room_per_piece(
+  old_rooms: [Room],
+  old_floor: Map<Tile, Size>,
+) -> (List<Room>, Map<Tile, Size>) {
   claim result.0.size > outside and result.0[outside] == old_rooms[outside]
   claim every tile, room in result.1 { old_floor.has(tile) and outside < room < result.0.size }
   claim every tile, room in old_floor { room == outside or result.1.has(tile) }
 
-  var rooms: List<Room> = [old_rooms[outside]], floor = Map<Tile, Size>()
-  var taken = Set.of(Set.of(old_floor.values()).map(at => old_rooms[at].name))
-  for at, tiles in tiles_of_each(old_rooms.size, old_floor) {
-    invariant every tile, owner in old_floor { owner == outside or owner >= at or floor.has(tile) }
+  pieces = pieces_of_rooms(old_rooms.size, old_floor)
+  ([old_rooms[outside]] + named_rooms(pieces, old_rooms), numbered_floor(pieces))
+}
 
-    if at == outside { continue }
-    room = old_rooms[at]
-    pieces = grid.pieces(tiles)
-    for number, piece in pieces {
-      invariant every tile, owner in old_floor {
-        owner == outside or owner >= at or floor.has(tile)
+// Returns the pieces of each room but the outside, in the rooms' order.
+fn pieces_of_rooms(room_count: Size, floor: Map<Tile, Size>) -> List<Piece> {
+  claim every piece in result {
+    every tile in piece.tiles { floor.has(tile) }
+  }
+
+  claim every tile, room in floor {
+    room == outside or any piece in result { piece.tiles.has(tile) }
+  }
+
+  var pieces = List<Piece>()
+  for room, room_tiles in tiles_of_each(room_count, floor) {
+    invariant every tile, owner in floor {
+      owner == outside or owner >= room or any piece in pieces { piece.tiles.has(tile) }
+    }
+
+    if room == outside { continue }
+    groups = grid.pieces(room_tiles)
+    for rank, tiles in groups {
+      invariant every tile, owner in floor {
+        owner == outside or owner >= room or any piece in pieces { piece.tiles.has(tile) }
       }
 
-      invariant every done in pieces[..number] {
-        every tile in done { floor.has(tile) }
+      invariant every done in groups[..rank] {
+        any piece in pieces { piece.tiles == done }
       }
 
-      for tile in piece { floor[tile] = rooms.size }
-      rooms.push(
-        if number == 0 {
-          room
-        } else {
-          Room { ..room, name: take_piece_name(room.name, edit taken) }
-        }
-      )
+      pieces.push(Piece { room, tiles, is_largest: rank == 0 })
     }
   }
 
-  (rooms, floor)
+  pieces
 }
 
-// Returns the first of "Hall (2)", "Hall (3)" and so on that isn't taken, and takes it.
-fn take_piece_name(name: Str, edit taken: Set<Text>) -> Text {
-  var number = 2
-  while taken.has("{name} ({number})") { number += 1 }
-  taken.add("{name} ({number})")
-  "{name} ({number})"
+// Returns a room for each piece. The largest of a room's pieces keeps its name, and each other gets
+// the first of "Hall (2)", "Hall (3)" and so on that's free.
+fn named_rooms(pieces: [Piece], old_rooms: [Room]) -> List<Room> {
+  claim result.size == pieces.size
+
+  var rooms = pieces.map(piece => old_rooms[piece.room])
+  var taken = Set.of(rooms.map(room => room.name))
+  for at, piece in pieces {
+    if piece.is_largest { continue }
+    name = first_free_name(taken, from: 2, number => "{old_rooms[piece.room].name} ({number})")
+    taken.add(name)
+    rooms[at].name = name
+  }
+
+  rooms
+}
+
+// Gives each piece's tiles its position among the rooms, which start with the outside.
+fn numbered_floor(pieces: [Piece]) -> Map<Tile, Size> {
+  claim every tile, room in result {
+    outside < room <= pieces.size and pieces[room - 1].tiles.has(tile)
+  }
+
+  claim every piece in pieces {
+    every tile in piece.tiles { result.has(tile) }
+  }
+
+  var floor = Map<Tile, Size>()
+  for at, piece in pieces {
+    for tile in piece.tiles { floor[tile] = at + 1 }
+  }
+
+  floor
+}
+
+fn first_free_name(taken: Set<Text>, from: Int, name_with: fn(Int) -> Text) -> Text {
+  var number = from
+  while taken.has(name_with(number)) { number += 1 }
+  name_with(number)
 }
 
 pub fn Plan.change_room(edit self, room: Size, change: fn(edit Room)) {
@@ -299,8 +345,5 @@ pub fn Plan.door_name(self, link: Link) -> Text {
 
 // Returns the first of "Room 1", "Room 2" and so on that no room has.
 pub fn Plan.unused_name(self, stem: Str) -> Text {
-  taken = Set.of(@rooms.map(room => room.name))
-  var number = 1
-  while taken.has("{stem} {number}") { number += 1 }
-  "{stem} {number}"
+  first_free_name(Set.of(@rooms.map(room => room.name)), from: 1, number => "{stem} {number}")
 }
