@@ -188,7 +188,8 @@ fn Picture.paint_labels(edit self, drawing: Plan, report: Review, tiles: [Tile])
 
   for at, (start, width) in widest {
     if at == outside { continue }
-    for row, line in label(drawing.rooms[at], report, at, width) {
+    pascals: Int? = if report.verdict is :assigned(levels) { levels[at] } else { none }
+    for row, line in label(drawing.rooms[at], pascals, width) {
       text = tui.truncate(line, width)
       cell = start.moved((width - tui.display_width(text)) / 2, row)
       @put(cell, text, Style { ..floor_style(drawing, at), bold: row == 1 })
@@ -210,28 +211,35 @@ fn Picture.label_space(self, run: [Tile]) -> (Cell, Size)? {
   (Cell { column: left, row: corner.row + 1 }, right - left)
 }
 
-// An airlock's kind goes before its grade, or in place of its name if there's no space for both.
-fn label(room: plan.Room, report: Review, at: Size, width: Int) -> [Text; 2] {
-  level = grade_and_level(room, report, at, width)
-  tag = kind_tag(room.kind) else return [short_name(room, width), level]
-  if width < tile_width or "{tag} {level}".size > width { return [tag, level] }
-  [short_name(room, width), "{tag} {level}"]
-}
+// Returns a room's two lines, such as "Gowning" over "CAS D +10", and decides all that gives way
+// where they don't fit. `pascals` is none while no pressures work.
+fn label(room: plan.Room, pascals: Int?, width: Int) -> [Text; 2] {
+  is_airlock = room.purpose is :airlock
+  grade = room.grade.letter
 
-fn short_name(room: plan.Room, width: Int) -> Text {
-  if room.purpose is :airlock and tui.display_width(room.name) > width { "Lock" } else { room.name }
-}
+  // An airlock is usually one tile wide, where "Lock" says more than the stump "Airl…" would.
+  name: Text = if is_airlock { first_that_fits([room.name, "Lock"], width) } else { room.name }
 
-// The pressure matters more than the grade, which the color also shows.
-fn grade_and_level(room: plan.Room, report: Review, at: Size, width: Int) -> Text {
-  :assigned(levels) = report.verdict else return room.grade.letter
-  both = "{room.grade.letter} {signed(levels[at])}"
-  if both.size <= width { return both }
-  if room.purpose is :airlock and both.size == width + 1 {
-    both.replace(" ", "")
-  } else {
-    signed(levels[at])
+  // The pressure matters more than the grade, which the color also shows. But an airlock's grade is
+  // part of the advice, so there the space between the two goes first.
+  reading: Text = match pascals.map(level => signed(level)) {
+    none => grade
+    some(level) if is_airlock =>
+      first_that_fits(["{grade} {level}", "{grade}{level}", level], width)
+    some(level) => first_that_fits(["{grade} {level}", level], width)
   }
+
+  // The kind matters more than the name. In a room of one tile even "CAS D" would reach the wall,
+  // where a door's mark could cover it.
+  tag = kind_tag(room.kind) else return [name, reading]
+  tagged = "{tag} {reading}"
+  is_wider_than_a_tile = width >= tile_width
+  if is_wider_than_a_tile and tagged.size <= width { [name, tagged] } else { [tag, reading] }
+}
+
+// If none fits, this returns the last, which is cut off where it's painted.
+fn first_that_fits(choices: [Text], width: Int) -> Text {
+  choices.first_where(choice => tui.display_width(choice) <= width) else choices[choices.size - 1]
 }
 
 pub fn signed(pascals: Int) -> Text {
