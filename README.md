@@ -1,18 +1,24 @@
 # Clean Room Door Plan
-Draw a medicine plant's rooms and doors in the terminal, and get the air pressures that keep dirt out and powder in, or the reason that none can.
+This terminal program is for an engineer who lays out a medicine plant. You draw the rooms and doors, and it gives you air pressures that keep dirt out and powder in. If no pressures can, it shows which doors conflict and where an airlock would settle that.
+
+Each room has a grade of cleanliness. From dirtiest to cleanest, the grades are U (unclassified), D, C, B and A. The outside is U, and pressures are measured from it in pascals (Pa). Air has to flow from cleaner rooms toward dirtier ones, except that it always flows into a dusty room, to hold the powder in.
+
+An airlock is a small room with two doors that takes the place of one door. Air passes through a cascade airlock (`CAS` on the drawing), leaves a bubble (`BUB`) at every door, and enters a sink (`SNK`) at every door. A plain airlock asks for nothing of its own.
+
+## An example
+Build the program, and open a small tablet factory in a new file.
 
     stet build
-    tmp/main factory.json --example    # a small tablet factory, in a new file
-    tmp/main plan.json                 # your own plan, new or saved
+    tmp/main factory.json --example
 
-Each change is saved as you go. Press `?` for all the keys and symbols.
+The screen says "No pressures work", and shows why.
 
     ┌──■────────┬───────────┬───────────┬───────────┐
     │ Warehouse ! Test lab  │ Lab prep  │  Packing  │    1 2 3 4  a chain of conflicting doors
     │     U     4◆    B     │     C     │     D     │    ◆        an airlock is needed here
     │           │           │           │           │    !        a route skips a grade here
     │           │           │           │           │    ░        a dusty room
-    │           │           1           │           │
+    │           │           1           │           │    ■        a door
     │           ├───────────┴────────2──┴────────■──┤
     │           │             Corridor              │
     │           3                 D                 │
@@ -24,84 +30,106 @@ Each change is saved as you go. Press `?` for all the keys and symbols.
     │           ■           │░░░░░░░░░░░■◆░░░░░░░░░░│
     └──■────────┴───────────┴───────────┴───────────┘
 
-In the example, doors 1 to 3 each need 10 Pa, and hatch 4 won't open against more than 25. Press Tab until the cursor is at a ◆, and `a` to build the airlock. Once both are built, each room shows its pressure and each door its airflow.
+Doors 1 to 3 each need a drop of 10 Pa, but hatch 4 won't open against more than 25. Milling and Press conflict too, since each has to draw air from the other.
+
+1. Press Tab five times to reach the advice for the hatch, and `a` to build a grade C cascade there.
+2. Press Tab once to reach Milling's door to Press, and `a` to build a grade D bubble. The screen now says "Pressures work". Each room shows its pressure, and each door its airflow. One `!` stays, because a route still goes from U straight to C.
+3. Press `w` to write the door schedule, and `q` to quit.
+
+The schedule goes beside the plan, in `factory.csv`. It has a row for each door and hatch, and air goes from From to To. It begins like this:
+
+    Opening,From,From grade,From Pa,To,To grade,To Pa,Drop Pa
+    door,Outside,U,0,Warehouse,U,0,0
+    hatch,Airlock 1,C,20,Warehouse,U,0,20
+    hatch,Test lab,B,30,Airlock 1,C,20,10
+    door,Test lab,B,30,Lab prep,C,20,10
+
+## Your own plan
+Run `tmp/main plan.json` to start a plan or to reopen one. Each change is saved as you go. Press `?` for all the keys and symbols. NOTES.md has the finer rules.
 
 | To | Press |
 |-|-|
 | draw a room | `r`, arrows, Enter, then its name and Enter |
 | set its grade, make it dusty or an airlock, fix its pressure | `g`, `k`, `p` |
 | make an airlock plain, a cascade, a bubble or a sink | `t` |
-| add a door or a hatch | `d` or `h`, on a wall |
+| add a door or a hatch, set which way its air flows | `d` or `h` on a wall, `f` |
 | trace a route for staff or materials | `s` or `m`, arrows, Enter |
-| change the required differences and limits | `o` |
-| write the door schedule, for a spreadsheet | `w` |
-| erase, undo, quit | `x`, `u`, `q` |
+| change the rules, such as the least drop at an airlock's door (the airlock drop) | `o` |
+| cut floor away, erase, undo | `c`, `x`, `u` |
 
-A tile with no room counts as outside, at 0 Pa, even when it's walled in. Cutting with `c` leaves such tiles, and so does erasing a room that isn't an airlock. An erased airlock's floor goes to the neighbor that shares the most wall with it, counting the outside as one neighbor. In a tie a room beats the outside, and among rooms the one whose shared wall comes first wins, top to bottom and then left to right.
+## Limits
+**Drawing and saving**
+- A tile with no room counts as outside, at 0 Pa, even when it's walled in. Cutting leaves such tiles, and so does erasing a room that isn't an airlock.
+- Doors have no numbers, so the advice and the schedule name two doors between the same rooms alike.
+- The box of rules can cover part of a label, even a pressure's minus sign.
+- After "Not saved", you can't save under another name. The plan is printed when you quit, so closing the terminal loses your changes.
 
-Air passes through a cascade (`CAS` on the drawing), leaves a bubble (`BUB`) at every door, and enters a sink (`SNK`) at every door, each by at least the airlock drop in the rules. A plain airlock asks for nothing. A `?` marks any airlock's door that has less than that drop, and a cascade that the rules don't send air through. Advice names a kind as well as a grade. It isn't saved, so what's promised of it holds within one run.
+**Advice**
+- Advice isn't saved. If you build part of it and reopen the plan, the rest may differ, and an airlock that you built may turn out needless.
+- Advice counts an airlock as a room with a door to each side, and doesn't ask whether there's space to build it. In small rooms one airlock can take the place of the next, so the order can matter.
+- Beside cascades, bubbles and sinks that you've drawn, the search stops trying other airlocks after 2,000,000 checks of a door, or about a second. Each door then gets only an even share of 500,000 more. A row of 50 rooms and cascades under tight rules can reach that limit, and the screen says "The search for airlocks was cut short".
+- Advice that's cut short may have more airlocks than a full search would give, or remove a door that airlocks could have kept. Rarely, two or more parts are needed only for each other.
+- The rest of the work has no limit. Such a row of 120 rooms opens in under 2 seconds, and one of 400 in about 15.
 
-Beside cascades, bubbles and sinks that you've drawn, there can be too many sets of airlocks to try. So the search stops trying others after 2,000,000 checks of a door, which is about a second's work, and from then on each door gets only an even share of 500,000 more. A row of 50 rooms and cascades under tight rules can reach that limit, and the screen then says "The search for airlocks was cut short". The advice is still enough, and no part of it can be left out. But it may have more airlocks than a full search would give, or remove a door that airlocks could have kept, and rarely two or more parts are needed only for each other. The rest of the work has no limit, and grows with the plan: such a row of 120 rooms opens in under 2 seconds, and one of 400 in about 15.
+**The schedule**
+- `w` replaces only a file that it could have written. One with a reading typed over a drop stays, and the screen says to move or delete it.
+- That also stops `w` at an empty file, or at one that a spreadsheet has saved again with CR LF or a byte-order mark.
+- A schedule with a changed name, or a row that still adds up, is replaced without warning, so keep your own changes in a copy.
+- Plans named `site.v1` and `site.v2` both write `site.csv`, each over the other's.
+- If a plan is open twice, the run with the older drawing can write its old numbers over a newer schedule.
+- A room named `=1+1` is written as it is, so a spreadsheet may run it as a formula.
 
-While pressures work, `w` writes the door schedule beside the plan, so `factory.json` gives `factory.csv`. It has a line for each door and hatch, top to bottom and then left to right:
-
-    Opening,From,From grade,From Pa,To,To grade,To Pa,Drop Pa
-    door,Gowning,D,10,Lobby,U,0,10
-    door,Corridor,D,15,Gowning,D,10,5
-
-Air goes from From to To, and in still air From is the room on the left or above. `w` replaces the last schedule only if each row is one that it could have written: the grades are their letters, the numbers are whole and in its own form, and the drop is From's pressure less To's, and isn't negative. Any other file stays, such as one with a reading typed over a drop, and the screen says to move or delete it. A changed name, a row that still adds up, or another plan's schedule can't be told from your last one, and is replaced. So keep your own changes in a copy.
-
-## What it may touch
-Its limits in package.stet let it read and edit any file that you can, though it can't use the network or start other programs. That's because the schedule goes beside the plan, in any folder, and a limit can't name a file beside an argument. A pattern such as `*.csv` covers only the working folder, and none covers folders of every depth, so a narrower limit would stop `w` for some plans.
-
-So nothing outside the program confines it to the plan and its schedule. Only the two modules that save those may use files, and what they may replace is proved below. That they pick the right names is only tested.
+**Access**
+- The program can't use the network or start other programs, but package.stet lets it read and edit any file that you can. The schedule goes beside a plan that may be in a folder of any depth, and no narrower limit can name that place. Only the two modules that save the plan and the schedule may use files.
+- A save can miss a change that another program makes in the instant before the file is replaced.
 
 ## What's proved
-These hold for any drawing and any rules, if the program gives an answer. How soon it answers isn't proved.
-
-The proofs are about what the program works out from the drawing and the rules. Reading your keys and your file, painting the screen, and the text that goes into a file are only tested.
+These hold for any drawing and any rules, whenever the program gives an answer. They're about what it works out, and not how that's painted or written. The proofs and the program look up a tile's room by the same line of code, so a mistake in that line could go unnoticed.
 
 **Pressures**
-- They're whole numbers that meet the required difference at every door and hatch of the drawing, between the rooms on its two sides, and keep within its maximum. A flow that you set goes the way that you set it. The outside is at 0, and each room is at its fixed pressure, or else within the rules' range.
+- They're whole numbers that meet the required difference at every door and hatch, and keep within its maximum. A flow that you set goes your way. The outside is at 0, and each room is at its fixed pressure, or else within the rules' range.
 - No air leaves a dusty room, and none flows into a cleaner room unless that one is dusty.
 - Air leaves a bubble and enters a sink at every door and hatch, by at least the airlock drop. A cascade has that drop in the way that the grades, dust or a set flow require, and where none does, inward from any room that isn't an airlock.
-- Air enters each cascade by one door and leaves by another, by at least that drop, or there's a warning in it.
-- Each door and hatch of an airlock has at least that drop across it, or a warning at it.
+- Air enters each cascade by one door and leaves by another, and each door and hatch of any airlock has at least that drop. Otherwise there's a warning (`?`) in the cascade or at the door.
 
-**Conflicts**
-- If it says that no pressures work, none do. The doors and room limits in the chain that it reports are impossible even by themselves.
-- If pressures work, it reports no chain and gives no advice.
-
-**Airlocks**
-- The advice is a list of airlocks to build and doors to remove. With all of it followed, some pressures work. With any one part left out, none do. The program checks this each time that it gives advice, even if the search is cut short. It counts an airlock as a room of the advised grade and kind, with a door to each side, and doesn't ask whether there's space to build it.
-- Each part of that advice is reported at its own door, and no other advice is.
+**Conflicts and advice**
+- If the program says that no pressures work, none do, and the doors and room limits in its chain are impossible even by themselves. If pressures work, it reports no chain and gives no advice.
+- The advice is a list of airlocks to build and doors to remove. With all of it followed, some pressures work, and with any one part left out, none do. The program checks this each time that it gives advice, even if the search is cut short.
+- Each part of the advice is reported at its own door, and no other advice is.
 - If `a` builds an airlock where one is advised, it has the advised grade and kind. It takes one tile beside the door or hatch, and gets a second one like it. A flow that you set there goes on the one by which its air leaves the airlock. No other door or room changes.
-- Erasing an airlock that has rooms on all sides leaves none of its tiles outside. Which room gets them, and which doors go, are only tested.
 
 **Routes**
-- Every step of every route that skips a grade is flagged, at the door, hatch or wall that it crosses. A skip is flagged nowhere else.
+- Every step of a route that skips a grade is flagged, at the door, hatch or wall that it crosses. A skip is flagged nowhere else.
 
-**The door schedule**
-- A schedule is worked out when you ask for one and pressures work, and never otherwise. It comes from the current drawing and its pressures, and changes neither the drawing nor what `u` would undo.
-- It has one line for each door and hatch, top to bottom and then left to right, with the names, grades and pressures of the rooms on its two sides. From is the room at the higher pressure, or in still air the one on the left or above.
-- Working out the Drop Pa column, and getting those lines into the file, are only tested.
+**The schedule**
+- It's worked out when you ask for one and pressures work, and never otherwise. It comes from the current drawing and its pressures, and changes neither the drawing nor what `u` would undo.
+- It has one row for each door and hatch, top to bottom and then left to right, with the names, grades and pressures of the rooms on its two sides. From is the room at the higher pressure, or in still air the one on the left or above.
 
-**The drawing and its file**
+**The drawing and its files**
 - The pressures and findings are those of the current drawing, after any change, undo or redo. Each door is always in a wall.
-- Renaming a room changes none of what the pressures, the chain and the advice are worked out from. That the screen then shows the same ones, and that names don't matter to later steps, are only tested.
-- The program writes files only to save a plan or a schedule. A plan replaces only a file that holds what this run read as a plan, or tried to save. A schedule replaces only a file that has a schedule's heading, and then only rows of eight cells for a door or a hatch, whose grades are letters and whose numbers are whole, in its own form, and add up to a drop that isn't negative. Either can miss a change that another program makes in the instant before the file is replaced.
-- When the screen closes after a change, there's one last save. If that fails, the plan is printed and the exit code is 1, unless a signal stopped the program. That a save writes your latest drawing is only tested.
-
-The proofs and the program look up a tile's room by the same line of code, so a mistake in that line could go unnoticed.
+- Erasing an airlock that has rooms on all sides leaves none of its tiles outside.
+- Renaming a room changes nothing that the pressures, the chain and the advice are worked out from.
+- The program writes files only to save a plan or a schedule. A plan replaces only a file that holds what this run read as a plan, or tried to save.
+- A schedule replaces only a file with a schedule's heading and rows of eight cells for a door or a hatch. Their grades are letters, and their numbers are whole, in the program's own form, and add up to a drop that isn't negative.
+- When the screen closes after a change, there's one last save. If that fails, the plan is printed and the exit code is 1, unless a signal stopped the program.
 
 ## What's only tested
-- Painting the pressures, kinds, arrows, chain, advice and flags in the right places, and their words. Tests read generated factories back off the screen, and labels wherever the screen cuts them.
-- That the solver and the search for airlocks finish without a panic, and which pressures are preferred. The solver is compared with trying every set of pressures on small plants.
-- That no two or more parts of the advice could be left out together, unless the search was cut short.
-- That the screen says when the search is cut short, and that rows of up to 120 rooms and airlocks open within five seconds.
-- That fresh advice from a full search removes a door only if no airlocks, one to a door, could keep it, and which grade and kind an airlock is given, by advice or by `a`. The proofs alone would allow advice that only removes doors. The search is compared with trying every set of airlocks on small plants.
-- That building the advised airlocks one at a time, in any order, ends the conflict if there's space for them, and that `a` finds a place where there is one. That the rest of the advice stays as it was, with its kinds, while you build or redraw.
-- That a chain is a loop that passes each room only once, how many pascals it conflicts by, the kinds that it names, that those two warnings about airlocks are given only where they're due, the other warnings, and the flags for a route that meets a wall or a hatch.
-- The schedule's text, its file's name, that it's written before the next key, and what the screen says of it. That `w` does replace its own last schedule, and spares a plan named `.csv`, and a schedule with other quoting or line endings. Tests compare the schedules of generated factories with what's on the screen.
-- The keys, the dialog that shows and changes the rules, undo, that each room stays in one piece, and the names of pieces that are cut off.
-- That what's saved reads back as the same plan, and that it's saved as you go. Tests cover a failing disk, a kill, a power loss, and two runs that save at once.
+**Pressures and conflicts**
+- The solver and the search finish without a panic, and rows of up to 120 rooms and airlocks open within five seconds.
+- The preferred pressures are chosen. Tests compare the solver with trying every set of pressures on small plants.
+- A chain is a loop that passes each room only once, with the right shortfall and the right kinds named.
+- The warnings about a cascade and an airlock's door are given only where they're due. The other warnings, and the flags for a route that meets a wall or a hatch, are right.
+
+**Advice**
+- Unless the search was cut short, no two or more parts could be left out together, and fresh advice removes a door only if no airlocks, one to a door, could keep it. The proofs alone would allow advice that only removes doors. Tests compare the search with trying every set of airlocks on small plants.
+- An airlock gets the right grade and kind, and `a` finds a place for it where there is one.
+- Building the advised airlocks in any order ends the conflict, if there's space. The rest of the advice stays as it was while you build, redraw or rename, and names don't matter to later steps.
+
+**The screen and the keys**
+- Everything is painted in the right place with the right words, including the notice that a search was cut short. Tests read generated factories back off the screen.
+- The keys, the box of rules and undo work. Each room stays in one piece, and pieces that are cut off get the right names. The right room gets an erased airlock's floor, and the right doors go.
+
+**Files**
+- Your latest drawing is saved as you go, and reads back as the same plan. Tests cover a failing disk, a kill, a power loss, and two runs that save at once.
+- The plan and the schedule are written under the right names. The schedule's text is right, including its Drop Pa column, and it's written before the next key.
+- `w` does replace its own last schedule, and spares a plan named `.csv`, and a schedule with other quoting or line endings.

@@ -148,10 +148,16 @@ test "a flow is set each way, and then left free" {
   expect user.press("x").contains("The wall between")
 }
 
-test "building the example's two airlocks settles it" {
+test "building the example's two airlocks settles it, and gives the schedule in README.md" {
   var user = Desk(example.tablet_factory())
   expect user.press("\t\t\t\t\ta").contains("No pressures work")
   expect user.press("\ta").contains("Pressures work")
+  expect rows_in(user.schedule())[..4] == [
+    "door,Outside,U,0,Warehouse,U,0,0",
+    "hatch,Airlock 1,C,20,Warehouse,U,0,20",
+    "hatch,Test lab,B,30,Airlock 1,C,20,10",
+    "door,Test lab,B,30,Lab prep,C,20,10",
+  ]
 }
 
 test "an airlock gets the advised grade, or the usual one where none is advised" {
