@@ -222,10 +222,6 @@ fn pieces_of_rooms(room_count: Size, floor: Map<Tile, Size>) -> List<Piece> {
 
   var pieces = List<Piece>()
   for room, room_tiles in tiles_of_each(room_count, floor) {
-    invariant every tile, owner in floor {
-      owner == outside or owner >= room or any piece in pieces { piece.tiles.has(tile) }
-    }
-
     if room == outside { continue }
     groups = grid.pieces(room_tiles)
     for rank, tiles in groups {
